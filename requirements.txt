@@ -1,0 +1,1 @@
+# files: legacy/letter_count.py
