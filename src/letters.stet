@@ -86,3 +86,10 @@ table other_form(c: Char) -> Role {
   '\u{fb4f}'                            => :ligature('א', 'ל')
   else                                  => :unknown
 }
+
+// Names a character for a message. One that can't be seen by itself gets just its code.
+pub fn name(c: Char) -> Text {
+  if c is 'א'..='ת' { return "{c}" }
+  code = "U+{Int(c).hex(4).upper_ascii()}"
+  if c is '!'..='~' { "{code} ({c})" } else { code }
+}

@@ -39,3 +39,5 @@ test "Hebrew punctuation isn't mistaken for the points around it" {
   expect role('\u{5be}') == :hyphen
   expect role(each('\u{5c0}', '\u{5c3}')) == :gap
 }
+
+expect name('ם') == "ם" and name('a') == "U+0061 (a)" and name('\u{5b8}') == "U+05B8"
