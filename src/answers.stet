@@ -1,24 +1,60 @@
-// Converts an answer to the squares that it fills.
+// Converts an answer to the squares that it fills, under the house conventions.
+import ./house { House }
 import ./letters { Letter }
-import ./words
+import ./words { Word }
+
+pub data Respelling { written: Word, used: Word }
 
 pub type Answer {
   pub readonly squares: List<Letter>,
   pub readonly lengths: List<Int>,  // one for each word, in reading order
+  pub readonly respellings: List<Respelling>,
 }
   claim @lengths.sum() == @squares.size
 
-pub fn convert(text: Str) -> Answer {
+pub fn convert(text: Str, rules: House) -> Answer {
   claim succeeds == words.is_readable(text.char_list())
-  claim if succeeds { is_made_of(result, words.words_in(text.char_list(), :split)) }
+  claim if succeeds {
+    is_conversion(result, words.words_in(text.char_list(), rules.hyphens), rules)
+  }
 
-  filled = words.read(text, :split)
+  // Unless something is listed, the squares are the letters that she typed.
+  claim if succeeds and result.respellings.is_empty() {
+    result.squares == words.letters_in(text.char_list())
+  }
+
+  written = words.read(text, rules.hyphens)
+  filled = written.map(word => rules.spelling(word))
+  respellings = written
+    .filter(word => rules.spelling(word) != word)
+    .map(word => Respelling { written: word, used: rules.spelling(word) })
   proof lengths_add_up(filled)
-  Answer { squares: filled.flatten(), lengths: filled.map(word => word.size) }
+  Answer { squares: filled.flatten(), lengths: filled.map(word => word.size), respellings }
 }
 
-spec fn is_made_of(answer: Answer, filled: [[Letter]]) -> Bool {
-  answer.squares == words.in_a_row(filled) and answer.lengths == filled.map(word => word.size)
+// The squares and the lengths are those of the same words in the same order, and each word that
+// isn't filled as it was written is listed.
+spec fn is_conversion(answer: Answer, written: [[Letter]], rules: House) -> Bool {
+  filled = written.map(word => rules.spellings.get(word) else word)
+  answer.squares == words.in_a_row(filled)
+    and answer.lengths == filled.map(word => word.size)
+    and every at in 0..written.size {
+      filled[at] == written[at]
+        or answer.respellings.any(
+          listed => listed.written == written[at] and listed.used == filled[at]
+        )
+    }
+}
+
+pub proof fn points_never_change_the_squares(a: Str, b: Str, rules: House) {
+  require words.unpointed(a.char_list()) == words.unpointed(b.char_list())
+  claim words.is_readable(a.char_list()) == words.is_readable(b.char_list())
+  claim if convert(a, rules) returns first and convert(b, rules) returns second {
+    first.squares == second.squares and first.lengths == second.lengths
+  }
+
+  words.points_are_ignored(a.char_list(), rules.hyphens)
+  words.points_are_ignored(b.char_list(), rules.hyphens)
 }
 
 proof fn lengths_add_up(filled: [[Letter]]) {

@@ -2,15 +2,19 @@
 //
 // A terminal reorders digits and punctuation that follow Hebrew. So in every line here, Hebrew is
 // followed only by an English word or the line's end.
-import ./answers { Answer }
+import ./answers { Answer, Respelling }
 import ./letters { Letter }
 
 pub fn conversion(typed: Str, answer: Answer) -> List<Text> {
   [
-    "answer:  {visible(typed)}",
+    "answer: {visible(typed)}",
     "squares: {spelled(answer.squares, " ")}",
     "lengths: {hint(answer.lengths)}",
-  ]
+  ] + answer.respellings.map(respelling => "spelling: {substitution(respelling)}")
+}
+
+fn substitution(respelling: Respelling) -> Text {
+  "{spelled(respelling.written, "")} is filled as {spelled(respelling.used, "")}"
 }
 
 fn hint(lengths: [Int]) -> Text { "({lengths.map(length => "{length}").join(",")})" }
