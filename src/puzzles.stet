@@ -1,0 +1,105 @@
+// Reads a saved puzzle, which has a line for each answer:
+//
+//     CLUE DIRECTION ROW COLUMN [as-written] (HINT) ANSWER
+import unicode
+import ./answers { Answer }
+import ./grid { Direction, Number }
+import ./house { House }
+import ./lines
+import ./words
+
+pub data Clue { number: Number, direction: Direction }
+
+pub data Entry {
+  clue: Clue,
+  row: Number,
+  column: Number,
+  hint: List<Number>,
+  typed: Text,  // with any invisible marks, since the old helper counts those
+  answer: Answer,
+}
+
+pub type Problem =
+  | bad_shape
+  | bad_number
+  | bad_direction
+  | bad_answer(words.TextError)
+  | repeated_clue
+
+pub type Error = empty | bad_line(Int, Problem)
+
+pub Error is Shown {
+  fn text(self) -> Text {
+    :bad_line(number, problem) = self else return "the puzzle has no answers"
+    reason: Text = match problem {
+      :bad_shape => "expected CLUE DIRECTION ROW COLUMN (HINT) ANSWER"
+      :bad_number => "a clue number, row, column or length has to be from 1 to 1,000,000,000"
+      :bad_direction => "the direction has to be across or down"
+      :bad_answer(error) => "{error}"
+      :repeated_clue => "an earlier line has the same clue number and direction"
+    }
+
+    "line {number}: {reason}"
+  }
+}
+
+pub fn parse(file: Str, rules: House) -> List<Entry> {
+  var entries = List<Entry>(), clues = Set<Clue>()
+  for line in lines.with_content(file) {
+    entry = parse_entry(line.text, rules) catch problem {
+      fail Error.bad_line(line.number, problem)
+    }
+
+    if clues.has(entry.clue) { fail Error.bad_line(line.number, :repeated_clue) }
+    clues.add(entry.clue)
+    entries.push(entry)
+  }
+
+  if entries.is_empty() { fail Error.empty }
+  entries
+}
+
+fn parse_entry(line: Str, rules: House) -> Entry {
+  (head, some(rest)) = line.cut('(') else fail Problem.bad_shape
+  (hint, some(tail)) = rest.cut(')') else fail Problem.bad_shape
+  place = lines.plain(head)
+  fields = place.words().list()
+  [number, direction, row, column, ..] = fields else fail Problem.bad_shape
+  is_as_written = match fields[4..] {
+    [] => false
+    ["as-written" | "ככתוב"] => true
+    else => fail Problem.bad_shape
+  }
+
+  typed = unicode.trim(tail)
+  answer = convert(typed, rules, is_as_written) catch e { fail Problem.bad_answer(e) }
+  Entry {
+    clue: Clue { number: parse_number(number), direction: parse_direction(direction) },
+    row: parse_number(row),
+    column: parse_number(column),
+    hint: hint.split(',').map(length => parse_number(lines.plain(length))),
+    typed,
+    answer,
+  }
+}
+
+fn convert(typed: Str, rules: House, is_as_written: Bool) -> Answer {
+  if is_as_written {
+    return answers.convert(typed, House { hyphens: rules.hyphens })
+  }
+
+  answers.convert(typed, rules)
+}
+
+fn parse_number(text: Str) -> Number {
+  number = text.parse_digits(10) else fail Problem.bad_number
+  Number.of(number) else fail Problem.bad_number
+}
+
+fn parse_direction(text: Str) -> Direction {
+  match text {
+    "across" | "מאוזן" => :across
+    "down" | "מאונך" => :down
+    else => fail Problem.bad_direction
+  }
+}
