@@ -57,6 +57,17 @@ pub proof fn points_never_change_the_squares(a: Str, b: Str, rules: House) {
   words.points_are_ignored(b.char_list(), rules.hyphens)
 }
 
+// A crossing compares only squares, so a final letter matches its ordinary form there.
+pub proof fn final_forms_never_change_the_squares(a: Str, b: Str, rules: House) {
+  require words.without_final_forms(a.char_list()) == words.without_final_forms(b.char_list())
+  claim if convert(a, rules) returns first and convert(b, rules) returns second {
+    first.squares == second.squares and first.lengths == second.lengths
+  }
+
+  words.final_forms_are_ignored(a.char_list(), rules.hyphens)
+  words.final_forms_are_ignored(b.char_list(), rules.hyphens)
+}
+
 proof fn lengths_add_up(filled: [[Letter]]) {
   claim filled.map(word => word.size).sum() == words.in_a_row(filled).size
 }

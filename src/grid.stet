@@ -4,3 +4,85 @@
 pub type Number = Int where 1 <= it <= 1_000_000_000
 
 pub type Direction = across | down
+pub data Square { row: Int, column: Int }
+
+// An answer in the grid. Its contents are Chars and not Letters, because the old helper puts final
+// forms and points in squares too.
+pub data Placed { row: Number, column: Number, direction: Direction, contents: List<Char> }
+
+// A square in which two answers put different things. The answers are given by their positions.
+pub data Clash { first: Size, second: Size, square: Square }
+
+// Returns what the answer puts in the square, or none if it doesn't pass through it.
+pub fn Placed.at(self, square: Square) -> Char? {
+  claim result == held(self, square)
+
+  if square.row < @row or square.column < @column { return none }
+  match @direction {
+    :across => if square.row == @row { @contents.get(square.column - @column) } else { none }
+    :down => if square.column == @column { @contents.get(square.row - @row) } else { none }
+  }
+}
+
+// Trying every pair is quick enough, since even a giant crossword has only hundreds of answers.
+pub fn clashes(answers: [Placed]) -> List<Clash> {
+  claim every clash: Clash { result.has(clash) == is_clash(answers, clash) }
+
+  var found = List<Clash>()
+  for first in 0..answers.size {
+    invariant every clash: Clash {
+      found.has(clash) == (clash.first < first and is_clash(answers, clash))
+    }
+
+    for second in first + 1..answers.size {
+      invariant every clash: Clash {
+        found.has(clash)
+          == ((clash.first < first or (clash.first == first and clash.second < second))
+            and is_clash(answers, clash))
+      }
+
+      for square in disputed_squares(answers[first], answers[second]) {
+        found.push(Clash { first, second, square })
+      }
+    }
+  }
+
+  found
+}
+
+fn disputed_squares(a: Placed, b: Placed) -> List<Square> {
+  claim every square: Square { result.has(square) == is_disputed(a, b, square) }
+
+  var found = List<Square>()
+  for step, content in a.contents {
+    invariant every square: Square {
+      found.has(square)
+        == (is_disputed(a, b, square) and square.row + square.column < a.row + a.column + step)
+    }
+
+    square = match a.direction {
+      :across => Square { row: a.row, column: a.column + step }
+      :down => Square { row: a.row + step, column: a.column }
+    }
+
+    if b.at(square) is some(other) and other != content { found.push(square) }
+  }
+
+  found
+}
+
+pub spec fn is_clash(answers: [Placed], clash: Clash) -> Bool {
+  clash.first < clash.second < answers.size
+    and is_disputed(answers[clash.first], answers[clash.second], clash.square)
+}
+
+spec fn is_disputed(a: Placed, b: Placed, square: Square) -> Bool {
+  held(a, square) is some(one) and held(b, square) is some(other) and one != other
+}
+
+spec fn held(answer: Placed, square: Square) -> Char? {
+  below = square.row - answer.row
+  leftward = square.column - answer.column
+  (along, aside) = if answer.direction == :across { (leftward, below) } else { (below, leftward) }
+  if aside == 0 and 0 <= along < answer.contents.size { answer.contents[along] } else { none }
+}

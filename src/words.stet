@@ -102,3 +102,24 @@ pub proof fn points_are_ignored(chars: [Char], hyphens: Hyphens) {
 proof fn progress_ignores_points(chars: [Char], hyphens: Hyphens) {
   claim progress(chars, hyphens) == progress(unpointed(chars), hyphens)
 }
+
+pub spec fn without_final_forms(chars: [Char]) -> [Char] {
+  chars.map(c => match c {
+    'ך' => 'כ'
+    'ם' => 'מ'
+    'ן' => 'נ'
+    'ף' => 'פ'
+    'ץ' => 'צ'
+    else => c
+  })
+}
+
+pub proof fn final_forms_are_ignored(chars: [Char], hyphens: Hyphens) {
+  claim words_in(chars, hyphens) == words_in(without_final_forms(chars), hyphens)
+
+  progress_ignores_final_forms(chars, hyphens)
+}
+
+proof fn progress_ignores_final_forms(chars: [Char], hyphens: Hyphens) {
+  claim progress(chars, hyphens) == progress(without_final_forms(chars), hyphens)
+}
