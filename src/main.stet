@@ -1,12 +1,16 @@
 // squares [--house FILE] convert ANSWER...
+// squares [--house FILE] check PUZZLE...
 import cli
 import io
 import system
 import ./answers
 import ./house { House }
+import ./old_helper { OldHelper }
+import ./puzzles
+import ./recheck { Counted }
 import ./report
 
-// Converts Hebrew crossword answers to squares.
+// Converts Hebrew crossword answers to squares, and rechecks saved puzzles.
 data Options {
   house: cli.File?,  // the house conventions for hyphens and spellings
   command: Command,
@@ -14,7 +18,9 @@ data Options {
 
 type Command =
   | convert(answers: Answers)  // show the squares and word lengths of each answer
+  | check(puzzles: Puzzles)    // recheck hints and crossings, and compare with the old helper
 
+type Puzzles = List<cli.File> where it.size > 0
 type Answers = List<Text> where it.size > 0
 
 Options is cli.Cli { house as "--house FILE", command as "COMMAND" }
@@ -22,6 +28,7 @@ Options is cli.Cli { house as "--house FILE", command as "COMMAND" }
 // A worse outcome has a higher exit code.
 table Outcome | exit_code: u8 {
   clean       | 0
+  faults      | 1
   bad_input   | 2
   output_lost | 3
 }
@@ -49,9 +56,35 @@ fn convert_all(texts: [Text], rules: House) -> u8 {
   exit_code
 }
 
+fn read_text(file: cli.File) -> Text {
+  io.read_text(file.path()) catch e { fail BadInput { message: "{e.unquoted()}" } }
+}
+
 fn read_house(file: cli.File) -> House {
-  text = io.read_text(file.path()) catch e { fail BadInput { message: "{e.unquoted()}" } }
+  text = read_text(file)
   house.parse(text) catch e { fail BadInput { message: "{file}: {e}" } }
+}
+
+fn read_puzzle(file: cli.File, rules: House) -> List<Counted> {
+  text = read_text(file)
+  entries = puzzles.parse(text, rules) catch e { fail BadInput { message: "{file}: {e}" } }
+  entries.map(entry => Counted { entry, old_count: OldHelper.count(entry.typed) })
+}
+
+// A puzzle that's refused doesn't stop the others from being checked.
+fn check_all(files: [cli.File], rules: House) -> u8 {
+  var exit_code = Outcome.clean.exit_code
+  for file in files {
+    puzzle = read_puzzle(file, rules) catch e {
+      exit_code = complain(:bad_input, e.message)
+      continue
+    }
+
+    print_lines(report.findings("{file}", puzzle))
+    if recheck.has_faults(puzzle) { exit_code = max(exit_code, Outcome.faults.exit_code) }
+  }
+
+  exit_code
 }
 
 fn run(options: Options) -> u8 {
@@ -62,6 +95,7 @@ fn run(options: Options) -> u8 {
 
   match options.command {
     :convert(texts) => convert_all(texts, rules)
+    :check(files) => check_all(files, rules)
   }
 }
 

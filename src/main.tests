@@ -50,6 +50,56 @@ test "nothing is converted without the house file that was asked for" with scena
   })
 }
 
+test "check lists wrong hints, false alarms and substitutions" with scenarios {
+  with_tool(() => {
+    write_file("house", "spelling אמא = אימא")
+    write_file("p", lines([
+      "1 across 1 1 (4,2) תל אביב",
+      "2 across 3 1 (4) שָׁלוֹם",
+      "3 across 5 1 (3) אמא",
+      "4 across 7 1 (3) ים",
+    ]))
+
+    expect run_command("check p --house house") == CommandResult {
+      exit_code: 1,
+      stdout: lines([
+        "p needs mending: 4 answers checked",
+        "  Wrong length hints:",
+        "    1 across has (4,2) for (2,4), in reverse order, and the old helper missed it: תל אביב",
+        "    3 across has (3) for (4), and the old helper missed it: אמא",
+        "    4 across has (3) for (2), and the old helper counts 2: ים",
+        "  Right hints that the old helper disputes:",
+        "    2 across has (4), but the old helper counts 7: שָׁלוֹם",
+        "  Spellings substituted:",
+        "    3 across: אמא is filled as אימא",
+      ]),
+    }
+  })
+}
+
+test "a puzzle that can't be read doesn't stop the others, and decides the exit code"
+    with scenarios {
+  with_tool(() => {
+    write_file("good", "1 across 1 1 (2) ים")
+    write_file("wrong", "1 across 1 1 (3) ים")
+    write_file("bad", "\n1 up 1 1 (2) ים")
+    write_file("old", [0xe9, 0xed])  // This is Windows-1255.
+    expect run_command("check good")
+      == CommandResult { stdout: "good is sound: 1 answer checked\n" }
+    expect run_command("check wrong good").exit_code == 1
+    expect run_command("check bad wrong").exit_code == 2
+    expect run_command("check bad lost old good") == CommandResult {
+      exit_code: 2,
+      stdout: "good is sound: 1 answer checked\n",
+      stderr: lines([
+        "squares: bad: line 2: the direction has to be across or down",
+        "squares: lost: no such file or folder",
+        "squares: old: it isn't UTF-8 text",
+      ]),
+    }
+  })
+}
+
 test "output that can't be written is reported" with scenarios {
   with_tool(() => {
     process = start_command("convert ים")

@@ -4,6 +4,8 @@
 // followed only by an English word or the line's end.
 import ./answers { Answer, Respelling }
 import ./letters { Letter }
+import ./puzzles { Clue }
+import ./recheck { Counted }
 
 pub fn conversion(typed: Str, answer: Answer) -> List<Text> {
   [
@@ -12,6 +14,51 @@ pub fn conversion(typed: Str, answer: Answer) -> List<Text> {
     "lengths: {hint(answer.lengths)}",
   ] + answer.respellings.map(respelling => "spelling: {substitution(respelling)}")
 }
+
+pub fn findings(name: Str, puzzle: [Counted]) -> List<Text> {
+  wrong = puzzle.filter(counted => recheck.hint_verdict(counted).is_wrong())
+  alarms = puzzle.filter(counted => recheck.hint_verdict(counted) == :false_alarm)
+  verdict = if recheck.has_faults(puzzle) { "needs mending" } else { "is sound" }
+
+  ["{visible(name)} {verdict}: {puzzle.size.with_noun("answer", "answers")} checked"]
+    + section("Wrong length hints", wrong.map(counted => wrong_hint(counted)))
+    + section(
+      "Right hints that the old helper disputes",
+      alarms.map(counted => false_alarm(counted)),
+    )
+    + section("Spellings substituted", puzzle.flat_map(counted => substitutions(counted)))
+}
+
+fn section(title: Str, items: [Text]) -> List<Text> {
+  if items.is_empty() { return [] }
+  ["  {title}:"] + items.map(item => "    {item}")
+}
+
+fn wrong_hint(counted: Counted) -> Text {
+  entry = counted.entry
+  lengths = entry.answer.lengths
+  order = if entry.hint.reversed() == lengths { ", in reverse order" } else { "" }
+  helper: Text = if recheck.hint_verdict(counted) == :newly_wrong {
+    "the old helper missed it"
+  } else {
+    "the old helper counts {counted.old_count.total}"
+  }
+
+  "{label(entry.clue)} has {hint(entry.hint)} for {hint(lengths)}{order}, and {helper}: {visible(entry.typed)}"
+}
+
+fn false_alarm(counted: Counted) -> Text {
+  entry = counted.entry
+  "{label(entry.clue)} has {hint(entry.hint)}, but the old helper counts {counted.old_count.total}: {visible(entry.typed)}"
+}
+
+fn substitutions(counted: Counted) -> List<Text> {
+  counted.entry.answer.respellings.map(
+    respelling => "{label(counted.entry.clue)}: {substitution(respelling)}"
+  )
+}
+
+fn label(clue: Clue) -> Text { "{clue.number} {clue.direction.name}" }
 
 fn substitution(respelling: Respelling) -> Text {
   "{spelled(respelling.written, "")} is filled as {spelled(respelling.used, "")}"
@@ -24,7 +71,7 @@ fn spelled(squares: [Letter], between: Str) -> Text {
 }
 
 // Keeps typed text on one line, and stops its direction marks from reordering that line.
-pub fn visible(typed: Str) -> Text {
+fn visible(typed: Str) -> Text {
   var shown = ""
   for c in typed.chars {
     if c.is_space() { shown.push(' ') } else if not c.is_unsafe_to_print() { shown.push_char(c) }
