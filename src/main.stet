@@ -80,8 +80,9 @@ fn check_all(files: [cli.File], rules: House) -> u8 {
       continue
     }
 
-    print_lines(report.findings("{file}", puzzle))
-    if recheck.has_faults(puzzle) { exit_code = max(exit_code, Outcome.faults.exit_code) }
+    found = recheck.compare(puzzle)
+    print_lines(report.findings("{file}", found))
+    if found.has_faults() { exit_code = max(exit_code, Outcome.faults.exit_code) }
   }
 
   exit_code

@@ -77,6 +77,42 @@ test "check lists wrong hints, false alarms and substitutions" with scenarios {
   })
 }
 
+test "check lists each kind of clash, and false ones alone don't fail a puzzle" with scenarios {
+  with_tool(() => {
+    false_clash = lines(["1 across 1 1 (4) שלום", "2 down 1 4 (3) מים"])
+    write_file("p", false_clash)
+    expect run_command("check p") == CommandResult {
+      stdout: lines([
+        "p is sound: 2 answers checked",
+        "  False clashes, which only the old helper sees:",
+        "    row 1, column 4: 1 across has ם but 2 down has מ",
+      ]),
+    }
+
+    write_file("p", lines([
+      "1 across 1 1 (5) ג\u{5f3}ירפה",
+      "1 down 1 1 (2) דג",
+      "2 down 1 2 (2) יד",
+      "3 down 1 4 (2) רב",
+    ]))
+
+    expect run_command("check p") == CommandResult {
+      exit_code: 1,
+      stdout: lines([
+        "p needs mending: 4 answers checked",
+        "  Newly exposed clashes:",
+        "    row 1, column 4: 1 across has פ but 3 down has ר",
+        "  Clashes that the old helper also sees:",
+        "    row 1, column 1: 1 across has ג but 1 down has ד",
+        "  False clashes, which only the old helper sees:",
+        "    row 1, column 2: 1 across has U+05F3 but 2 down has י",
+        "  Right hints that the old helper disputes:",
+        "    1 across has (5), but the old helper counts 6: ג\u{5f3}ירפה",
+      ]),
+    }
+  })
+}
+
 test "a puzzle that can't be read doesn't stop the others, and decides the exit code"
     with scenarios {
   with_tool(() => {

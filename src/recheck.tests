@@ -16,3 +16,16 @@ test "a hint is judged by the new rules, and compared with the old helper's tota
   expect verdict(each("(7) שָׁלוֹם", "(4) צה\u{5f4}ל", "(6) תל אביב", "(4,2) תל אביב")) == :newly_wrong
   expect verdict("(5) שלום") == :still_wrong
 }
+
+test "each final letter crosses its ordinary form, which the old helper calls a clash" {
+  (final, ordinary) = each(('ך', 'כ'), ('ם', 'מ'), ('ן', 'נ'), ('ף', 'פ'), ('ץ', 'צ'))
+  found = compare(counted("1 across 1 1 (2) א{final}\n2 down 1 2 (2) {ordinary}ל"))
+  expect found.false_clashes.size == 1 and not found.has_faults()
+}
+
+test "a house spelling can expose a clash, and then the puzzle fails though its hints are right" {
+  entries =
+    puzzles.parse("1 across 1 1 (4) אמא\n2 down 1 2 (2) מה", house.parse("spelling אמא = אימא"))
+  found = compare(entries.map(entry => Counted { entry, old_count: OldHelper.count(entry.typed) }))
+  expect found.exposed_clashes.size == 1 and found.has_faults()
+}

@@ -3,9 +3,10 @@
 // A terminal reorders digits and punctuation that follow Hebrew. So in every line here, Hebrew is
 // followed only by an English word or the line's end.
 import ./answers { Answer, Respelling }
+import ./grid { Clash, Placed }
 import ./letters { Letter }
 import ./puzzles { Clue }
-import ./recheck { Counted }
+import ./recheck { Counted, Findings }
 
 pub fn conversion(typed: Str, answer: Answer) -> List<Text> {
   [
@@ -15,13 +16,22 @@ pub fn conversion(typed: Str, answer: Answer) -> List<Text> {
   ] + answer.respellings.map(respelling => "spelling: {substitution(respelling)}")
 }
 
-pub fn findings(name: Str, puzzle: [Counted]) -> List<Text> {
+pub fn findings(name: Str, found: Findings) -> List<Text> {
+  puzzle = found.puzzle
+  verdict = if found.has_faults() { "needs mending" } else { "is sound" }
   wrong = puzzle.filter(counted => recheck.hint_verdict(counted).is_wrong())
   alarms = puzzle.filter(counted => recheck.hint_verdict(counted) == :false_alarm)
-  verdict = if recheck.has_faults(puzzle) { "needs mending" } else { "is sound" }
+  new_layout = puzzle.map(counted => counted.by_new_rules())
+  old_layout = puzzle.map(counted => counted.by_old_helper())
+  exposed = found.exposed_clashes.map(clash => clash_line(clash, puzzle, new_layout))
+  known = found.known_clashes.map(clash => clash_line(clash, puzzle, new_layout))
+  imagined = found.false_clashes.map(clash => clash_line(clash, puzzle, old_layout))
 
   ["{visible(name)} {verdict}: {puzzle.size.with_noun("answer", "answers")} checked"]
     + section("Wrong length hints", wrong.map(counted => wrong_hint(counted)))
+    + section("Newly exposed clashes", exposed)
+    + section("Clashes that the old helper also sees", known)
+    + section("False clashes, which only the old helper sees", imagined)
     + section(
       "Right hints that the old helper disputes",
       alarms.map(counted => false_alarm(counted)),
@@ -50,6 +60,15 @@ fn wrong_hint(counted: Counted) -> Text {
 fn false_alarm(counted: Counted) -> Text {
   entry = counted.entry
   "{label(entry.clue)} has {hint(entry.hint)}, but the old helper counts {counted.old_count.total}: {visible(entry.typed)}"
+}
+
+fn clash_line(clash: Clash, puzzle: [Counted], layout: [Placed]) -> Text {
+  sides = [clash.first, clash.second].map(at => {
+    content = layout[at].at(clash.square) else panic("both answers of a clash fill its square")
+    "{label(puzzle[at].entry.clue)} has {letters.name(content)}"
+  })
+
+  "row {clash.square.row}, column {clash.square.column}: {sides.join(" but ")}"
 }
 
 fn substitutions(counted: Counted) -> List<Text> {
