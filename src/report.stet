@@ -9,14 +9,24 @@ import ./puzzles { Clue }
 import ./recheck { Counted, Findings }
 
 pub fn conversion(typed: Str, answer: Answer) -> List<Text> {
+  claim every respelling in answer.respellings { result.has(spelling_line(respelling)) }
+
   [
     "answer: {visible(typed)}",
     "squares: {spelled(answer.squares, " ")}",
     "lengths: {hint(answer.lengths)}",
-  ] + answer.respellings.map(respelling => "spelling: {substitution(respelling)}")
+  ] + answer.respellings.map(respelling => spelling_line(respelling))
 }
 
+fn spelling_line(respelling: Respelling) -> Text { "spelling: {substitution(respelling)}" }
+
 pub fn findings(name: Str, found: Findings) -> List<Text> {
+  claim every counted in found.puzzle {
+    every respelling in counted.entry.answer.respellings {
+      result.has(item_line(clue_substitution(counted.entry.clue, respelling)))
+    }
+  }
+
   puzzle = found.puzzle
   verdict = if found.has_faults() { "needs mending" } else { "is sound" }
   wrong = puzzle.filter(counted => recheck.hint_verdict(counted).is_wrong())
@@ -36,13 +46,17 @@ pub fn findings(name: Str, found: Findings) -> List<Text> {
       "Right hints that the old helper disputes",
       alarms.map(counted => false_alarm(counted)),
     )
-    + section("Spellings substituted", puzzle.flat_map(counted => substitutions(counted)))
+    + section("Spellings substituted", substitutions(puzzle))
 }
 
 fn section(title: Str, items: [Text]) -> List<Text> {
+  claim every item in items { result.has(item_line(item)) }
+
   if items.is_empty() { return [] }
-  ["  {title}:"] + items.map(item => "    {item}")
+  ["  {title}:"] + items.map(item => item_line(item))
 }
+
+fn item_line(item: Str) -> Text { "    {item}" }
 
 fn wrong_hint(counted: Counted) -> Text {
   entry = counted.entry
@@ -71,10 +85,25 @@ fn clash_line(clash: Clash, puzzle: [Counted], layout: [Placed]) -> Text {
   "row {clash.square.row}, column {clash.square.column}: {sides.join(" but ")}"
 }
 
-fn substitutions(counted: Counted) -> List<Text> {
-  counted.entry.answer.respellings.map(
-    respelling => "{label(counted.entry.clue)}: {substitution(respelling)}"
-  )
+fn substitutions(puzzle: [Counted]) -> List<Text> {
+  claim every counted in puzzle {
+    every respelling in counted.entry.answer.respellings {
+      result.has(clue_substitution(counted.entry.clue, respelling))
+    }
+  }
+
+  var listed = List<Text>()
+  for counted in puzzle {
+    for respelling in counted.entry.answer.respellings {
+      listed.push(clue_substitution(counted.entry.clue, respelling))
+    }
+  }
+
+  listed
+}
+
+fn clue_substitution(clue: Clue, respelling: Respelling) -> Text {
+  "{label(clue)}: {substitution(respelling)}"
 }
 
 fn label(clue: Clue) -> Text { "{clue.number} {clue.direction.name}" }
