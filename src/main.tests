@@ -65,9 +65,9 @@ test "check lists wrong hints, false alarms and substitutions" with scenarios {
       stdout: lines([
         "p needs mending: 4 answers checked",
         "  Wrong length hints:",
-        "    1 across has (4,2) for (2,4), in reverse order, and the old helper missed it: תל אביב",
-        "    3 across has (3) for (4), and the old helper missed it: אמא",
-        "    4 across has (3) for (2), and the old helper counts 2: ים",
+        "    1 across has (4,2) but needs (2,4), which is the reverse, and the old helper missed it: תל אביב",
+        "    3 across has (3) but needs (4), and the old helper missed it: אמא",
+        "    4 across has (3) but needs (2), and the old helper counts 2: ים",
         "  Right hints that the old helper disputes:",
         "    2 across has (4), but the old helper counts 7: שָׁלוֹם",
         "  Spellings substituted:",

@@ -61,14 +61,14 @@ fn item_line(item: Str) -> Text { "    {item}" }
 fn wrong_hint(counted: Counted) -> Text {
   entry = counted.entry
   lengths = entry.answer.lengths
-  order = if entry.hint.reversed() == lengths { ", in reverse order" } else { "" }
+  order = if entry.hint.reversed() == lengths { ", which is the reverse" } else { "" }
   helper: Text = if recheck.hint_verdict(counted) == :newly_wrong {
     "the old helper missed it"
   } else {
     "the old helper counts {counted.old_count.total}"
   }
 
-  "{label(entry.clue)} has {hint(entry.hint)} for {hint(lengths)}{order}, and {helper}: {visible(entry.typed)}"
+  "{label(entry.clue)} has {hint(entry.hint)} but needs {hint(lengths)}{order}, and {helper}: {visible(entry.typed)}"
 }
 
 fn false_alarm(counted: Counted) -> Text {
