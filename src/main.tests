@@ -1,5 +1,6 @@
 // These tests run the real main on a simulated machine.
 import server/scenarios { CommandResult, run_command, start_command, write_file }
+import ./model
 
 fn with_tool(scene: fn()) { scenarios.run(main, autostart: false, scene) }
 
@@ -141,5 +142,16 @@ test "output that can't be written is reported" with scenarios {
     process = start_command("convert ים")
     process.close_output()
     expect process.wait_for_exit(1m) == 3
+  })
+}
+
+test "check's whole report matches a simple model" (drafts: model.Drafts, joins: Bool)
+    with scenarios {
+  expected = model.work_out(drafts, joins)
+  with_tool(() => {
+    write_file("house", expected.house)
+    write_file("p", expected.puzzle)
+    expect run_command("--house house check p")
+      == CommandResult { exit_code: expected.exit_code, stdout: expected.report }
   })
 }
