@@ -27,3 +27,12 @@ expect_text err 'U+0061'
 
 expect_exit 0 "$PROGRAM" --help
 expect_text out usage
+
+# This goes through the real Python helper.
+samples=$(dirname "$0")/../samples
+cp "$samples/house.txt" "$samples/puzzle.txt" .
+expect_exit 1 "$PROGRAM" --house house.txt check puzzle.txt
+diff "$samples/report.txt" out
+
+expect_exit 2 "$PROGRAM" check missing
+expect_text err 'no such file or folder'
