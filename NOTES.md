@@ -13,3 +13,12 @@
 4. An alternative spelling is never substituted without being listed.
 5. No letter of my answer is lost or made up. A character that the rules don't know is refused, not skipped.
 6. Every wrong hint and every real clash is listed, whatever the old helper says, and a real clash is never called false.
+
+## Other rules
+- A house spelling matches a whole word by its squares alone. So it applies whatever the points or abbreviation marks, and not to the word with a prefix.
+- A spelling is applied once, even if its result has a rule of its own. Each side has to be one word, and two rules for one word have to agree.
+- A substitution is listed as squares, so it shows no final forms.
+- The old helper gets each answer as it was typed, with no house spelling. It's taken to accept a hint whose numbers add up to its count, and to put each character that it keeps in a square.
+- An answer is laid out at its own length, not its hint's. One that runs into another in the same direction clashes wherever their letters differ.
+- A puzzle is refused at its first bad line, or if it's empty or repeats a clue's number and direction. The other puzzles are still checked, but a bad house file stops everything.
+- A puzzle's numbers run from 1 to 1,000,000,000.
