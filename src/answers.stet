@@ -64,7 +64,10 @@ pub proof fn final_forms_never_change_the_squares(a: Str, b: Str, rules: House) 
     first.squares == second.squares and first.lengths == second.lengths
   }
 
+  // Each text has the words of its version without final forms,
   words.final_forms_are_ignored(a.char_list(), rules.hyphens)
+
+  // and the two texts share that version.
   words.final_forms_are_ignored(b.char_list(), rules.hyphens)
 }
 

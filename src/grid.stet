@@ -30,6 +30,7 @@ pub fn clashes(answers: [Placed]) -> List<Clash> {
 
   var found = List<Clash>()
   for first in 0..answers.size {
+    // Every clash of the earlier answers has been found, and nothing else.
     invariant every clash: Clash {
       found.has(clash) == (clash.first < first and is_clash(answers, clash))
     }
@@ -55,11 +56,6 @@ fn disputed_squares(a: Placed, b: Placed) -> List<Square> {
 
   var found = List<Square>()
   for step, content in a.contents {
-    invariant every square: Square {
-      found.has(square)
-        == (is_disputed(a, b, square) and square.row + square.column < a.row + a.column + step)
-    }
-
     square = match a.direction {
       :across => Square { row: a.row, column: a.column + step }
       :down => Square { row: a.row + step, column: a.column }

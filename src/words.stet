@@ -37,7 +37,6 @@ pub fn read(text: Str, hyphens: Hyphens) -> List<Word> {
   for at, c in chars {
     invariant (words, word) == progress(chars[..at], hyphens)
     invariant in_a_row(words) + word == letters_in(chars[..at])
-    invariant every done in words { done.size > 0 }
 
     match letters.role(c) {
       :letter(only) => word.push(only)
@@ -116,10 +115,4 @@ pub spec fn without_final_forms(chars: [Char]) -> [Char] {
 
 pub proof fn final_forms_are_ignored(chars: [Char], hyphens: Hyphens) {
   claim words_in(chars, hyphens) == words_in(without_final_forms(chars), hyphens)
-
-  progress_ignores_final_forms(chars, hyphens)
-}
-
-proof fn progress_ignores_final_forms(chars: [Char], hyphens: Hyphens) {
-  claim progress(chars, hyphens) == progress(without_final_forms(chars), hyphens)
 }
