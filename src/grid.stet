@@ -42,13 +42,21 @@ pub fn clashes(answers: [Placed]) -> List<Clash> {
             and is_clash(answers, clash))
       }
 
-      for square in disputed_squares(answers[first], answers[second]) {
-        found.push(Clash { first, second, square })
-      }
+      found.append(clashes_between(answers, first, second))
     }
   }
 
   found
+}
+
+fn clashes_between(answers: [Placed], first: Size, second: Size) -> List<Clash> {
+  require first < second < answers.size
+  claim every clash: Clash {
+    result.has(clash)
+      == (clash.first == first and clash.second == second and is_clash(answers, clash))
+  }
+
+  disputed_squares(answers[first], answers[second]).map(square => Clash { first, second, square })
 }
 
 fn disputed_squares(a: Placed, b: Placed) -> List<Square> {
