@@ -31,6 +31,60 @@ test "a character for a pointed or wide letter fills the squares that Unicode sp
   for c in hebrew_blocks() { expect letters_in("{c}") == letters_in(unicode.nfkd("{c}")) }
 }
 
+// The README's rules for the characters that fill no square. These lists are written apart from the
+// code's tables, and use Unicode's own properties where it has them.
+const abbreviation_marks = "׳\u{05f4}'\"`´‘’‚‛“”„\u{201f}′\u{2033}."
+const hyphens = "־-‐‑‒–—―"
+const word_breaks = ",;:!?…׀׃"
+const grapheme_joiner = "\u{34f}"
+
+// The soft hyphen, the zero-width space, the word joiner and the byte order mark.
+const other_invisibles = "\u{ad}\u{200b}\u{2060}\u{feff}"
+
+fn with_property(name: Str) -> List<Char> {
+  bounds = unicode.property_ranges(name) else panic("Unicode has the property")
+  bounds.chunks(2).list().flat_map(range => chars_between(u32(range[0]), u32(range[1])))
+}
+
+fn hebrew(category: Str) -> List<Char> {
+  with_property("Hebrew").filter(c => unicode.category(c).label == category)
+}
+
+fn points() -> List<Char> { hebrew("Mn") + grapheme_joiner.char_list() }
+
+fn invisibles() -> List<Char> {
+  with_property("Bidi_Control") + with_property("Join_Control") + other_invisibles.char_list()
+}
+
+// Tries all of Unicode, so that a character can't be added to a table unnoticed either.
+fn chars_where(is_wanted: fn(Char) -> Bool) -> List<Char> {
+  var chars = List<Char>()
+  for code in u32(0)..=0x10ffff {
+    if Char.of(code) is some(c) and is_wanted(c) { chars.push(c) }
+  }
+
+  chars
+}
+
+test "the points, abbreviation marks and invisible marks are the only characters that are skipped" {
+  expect chars_where(c => is_point(c)) == points().sorted()
+  expect chars_where(c => is_invisible(c)) == invisibles().sorted()
+  expect chars_where(c => role(c) is :mark)
+    == (points() + invisibles() + abbreviation_marks.char_list()).sorted()
+}
+
+test "just the listed characters end a word" {
+  expect chars_where(c => role(c) is :hyphen) == hyphens.char_list().sorted()
+  expect chars_where(c => role(c) is :gap)
+    == (with_property("White_Space") + word_breaks.char_list()).sorted()
+}
+
+test "every Hebrew letter fills squares, and nothing else does" {
+  yod_triangle = '\u{5ef}'  // This is a sign for the divine name, which Unicode calls a letter.
+  expect chars_where(c => role(c) is :letter(_) | :ligature(_, _))
+    == hebrew("Lo").filter(c => c != yod_triangle)
+}
+
 test "a character that the rules don't cover is unknown" {
   expect role(each('a', '7', '(', '/', '\u{5c6}', '\u{fb29}', '\u{627}', '\u{1b}')) == :unknown
 }

@@ -4,6 +4,7 @@ fn spelled(text: Str, hyphens: Hyphens = :split) -> Text {
 
 expect spelled("שָׁלוֹם") == "שלומ"
 expect spelled("בְּרֵאשִׁ֖ית בָּרָ֣א׃") == "בראשית ברא"
+expect spelled("יְרוּשָׁלַ\u{34f}\u{05b4}ם") == "ירושלמ"
 expect spelled("  אם   כך ") == "אמ ככ"
 expect spelled("אחת,שתיים!") == "אחת שתיימ"
 expect spelled("\u{200f}תל\u{a0}אביב\u{200e}") == "תל אביב"
