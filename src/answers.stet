@@ -23,6 +23,15 @@ pub fn convert(text: Str, rules: House) -> Answer {
     result.squares == words.letters_in(text.char_list())
   }
 
+  // Whatever is listed is a word of hers that a rule of the house really changed.
+  claim if succeeds {
+    every listed in result.respellings {
+      words.words_in(text.char_list(), rules.hyphens).has(listed.written)
+        and rules.spellings.get(listed.written) == listed.used
+        and listed.used != listed.written
+    }
+  }
+
   written = words.read(text, rules.hyphens)
   filled = written.map(word => rules.spelling(word))
   respellings = written
@@ -32,12 +41,14 @@ pub fn convert(text: Str, rules: House) -> Answer {
   Answer { squares: filled.flatten(), lengths: filled.map(word => word.size), respellings }
 }
 
-// The squares and the lengths are those of the same words in the same order, and each word that
-// isn't filled as it was written is listed.
+// The squares and the lengths are those of the same words in the same order. The words that aren't
+// filled as they were written are listed, each time and in order, and no others are.
 spec fn is_conversion(answer: Answer, written: [[Letter]], rules: House) -> Bool {
   filled = written.map(word => rules.spellings.get(word) else word)
+  changed = written.filter(word => (rules.spellings.get(word) else word) != word)
   answer.squares == words.in_a_row(filled)
     and answer.lengths == filled.map(word => word.size)
+    and answer.respellings.map(listed => listed.written) == changed
     and every at in 0..written.size {
       filled[at] == written[at]
         or answer.respellings.any(
