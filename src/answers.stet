@@ -43,7 +43,7 @@ pub fn convert(text: Str, rules: House) -> Answer {
 
 // The squares and the lengths are those of the same words in the same order. The words that aren't
 // filled as they were written are listed, each time and in order, and no others are.
-spec fn is_conversion(answer: Answer, written: [[Letter]], rules: House) -> Bool {
+pub spec fn is_conversion(answer: Answer, written: [[Letter]], rules: House) -> Bool {
   filled = written.map(word => rules.spellings.get(word) else word)
   changed = written.filter(word => (rules.spellings.get(word) else word) != word)
   answer.squares == words.in_a_row(filled)

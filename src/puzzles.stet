@@ -15,7 +15,8 @@ pub data Entry {
   row: Number,
   column: Number,
   hint: List<Number>,
-  typed: Text,  // with any invisible marks, since the old helper counts those
+  typed: Text,          // with any invisible marks, since the old helper counts those
+  is_as_written: Bool,  // whether the house spellings are kept off it
   answer: Answer,
 }
 
@@ -44,6 +45,10 @@ pub Error is Shown {
 }
 
 pub fn parse(file: Str, rules: House) -> List<Entry> {
+  claim if succeeds {
+    every entry in result { follows_house(entry, rules) }
+  }
+
   var entries = List<Entry>(), clues = Set<Clue>()
   for line in lines.with_content(file) {
     entry = parse_entry(line.text, rules) catch problem {
@@ -60,6 +65,8 @@ pub fn parse(file: Str, rules: House) -> List<Entry> {
 }
 
 fn parse_entry(line: Str, rules: House) -> Entry {
+  claim if succeeds { follows_house(result, rules) }
+
   (head, some(rest)) = line.cut('(') else fail Problem.bad_shape
   (hint, some(tail)) = rest.cut(')') else fail Problem.bad_shape
   place = lines.plain(head)
@@ -79,6 +86,7 @@ fn parse_entry(line: Str, rules: House) -> Entry {
     column: parse_number(column),
     hint: hint.split(',').map(length => parse_number(lines.plain(length))),
     typed,
+    is_as_written,
     answer,
   }
 }
@@ -102,4 +110,19 @@ fn parse_direction(text: Str) -> Direction {
     "down" | "מאונך" => :down
     else => fail Problem.bad_direction
   }
+}
+
+// The entry's answer is what the rules make of its typed text. `as-written` turns off the house's
+// spellings, but not its rule for hyphens.
+pub spec fn follows_house(entry: Entry, rules: House) -> Bool {
+  chars = entry.typed.char_list()
+  written = words.words_in(chars, rules.hyphens)
+  words.is_readable(chars)
+    and if entry.is_as_written {
+      entry.answer.squares == words.letters_in(chars)
+        and entry.answer.lengths == written.map(word => word.size)
+        and entry.answer.respellings.size == 0
+    } else {
+      answers.is_conversion(entry.answer, written, rules)
+    }
 }

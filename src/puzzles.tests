@@ -8,6 +8,7 @@ test "a line gives the clue, its place, its hint and its answer" {
       column: 7,
       hint: [2, 4],
       typed: "תל אביב",
+      is_as_written: false,
       answer: answers.convert("תל אביב", House {}),
     },
   ]
