@@ -5,6 +5,8 @@ pub data Line { number: Int, text: Str }
 
 // Returns the lines that aren't blank or comments.
 pub fn with_content(file: Str) -> List<Line> {
+  claim result.map(line => line.text) == file.lines().filter(text => not is_skipped(text))
+
   var found = List<Line>()
   for at, text in file.lines() {
     seen = plain(text)
@@ -19,10 +21,26 @@ pub fn with_content(file: Str) -> List<Line> {
 // Returns the text as the columnist sees it: trimmed, with one kind of space, and without the
 // invisible marks that her editor may have added.
 pub fn plain(text: Str) -> Text {
+  claim result == as_seen(text)
+
   var seen = ""
   for c in text.chars {
+    invariant seen.bytes + untrimmed(_rest) == untrimmed(text)
+
     if c.is_space() { seen.push(' ') } else if not letters.is_invisible(c) { seen.push_char(c) }
   }
 
   seen.trim()
+}
+
+pub spec fn is_skipped(line: [u8]) -> Bool { as_seen(line).size == 0 or as_seen(line)[0] == '#' }
+
+pub spec fn as_seen(text: [u8]) -> [u8] { untrimmed(text).trim() }
+
+spec fn untrimmed(text: [u8]) -> [u8] { utf8_chars(text).flat_map(code => seen_bytes(code)) }
+
+spec fn seen_bytes(code: Int) -> [u8] {
+  number = u32.of(code) else return []
+  c = Char.of(number) else return []
+  if c.is_space() { " " } else if letters.is_invisible(c) { [] } else { utf8_of(code) }
 }

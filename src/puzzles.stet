@@ -49,6 +49,12 @@ pub fn parse(file: Str, rules: House) -> List<Entry> {
     every entry in result { follows_house(entry, rules) }
   }
 
+  // Each line that isn't blank or a comment gives one entry, so no answer goes unchecked.
+  claim if succeeds {
+    saved = file.lines().filter(line => not lines.is_skipped(line))
+    result.size == saved.size and every at, entry in result { is_saved_as(entry, saved[at]) }
+  }
+
   var entries = List<Entry>(), clues = Set<Clue>()
   for line in lines.with_content(file) {
     entry = parse_entry(line.text, rules) catch problem {
@@ -65,6 +71,7 @@ pub fn parse(file: Str, rules: House) -> List<Entry> {
 }
 
 fn parse_entry(line: Str, rules: House) -> Entry {
+  claim if succeeds { is_saved_as(result, line) }
   claim if succeeds { follows_house(result, rules) }
 
   (head, some(rest)) = line.cut('(') else fail Problem.bad_shape
@@ -84,7 +91,7 @@ fn parse_entry(line: Str, rules: House) -> Entry {
     clue: Clue { number: parse_number(number), direction: parse_direction(direction) },
     row: parse_number(row),
     column: parse_number(column),
-    hint: hint.split(',').map(length => parse_number(lines.plain(length))),
+    hint: parse_hint(hint),
     typed,
     is_as_written,
     answer,
@@ -92,11 +99,21 @@ fn parse_entry(line: Str, rules: House) -> Entry {
 }
 
 fn convert(typed: Str, rules: House, is_as_written: Bool) -> Answer {
+  claim if succeeds {
+    is_answer_to(result, typed.char_list(), rules, is_as_written)
+  }
+
   if is_as_written {
     return answers.convert(typed, House { hyphens: rules.hyphens })
   }
 
   answers.convert(typed, rules)
+}
+
+fn parse_hint(text: Str) -> List<Number> {
+  claim if succeeds { is_hint(result, text) }
+
+  text.split(',').map(length => parse_number(lines.plain(length)))
 }
 
 fn parse_number(text: Str) -> Number {
@@ -112,17 +129,40 @@ fn parse_direction(text: Str) -> Direction {
   }
 }
 
-// The entry's answer is what the rules make of its typed text. `as-written` turns off the house's
-// spellings, but not its rule for hyphens.
+// The line has the entry's clue, place, marker, hint and typed text, in README.md's format.
+spec fn is_saved_as(entry: Entry, line: Str) -> Bool {
+  (head, some(rest)) = line.cut('(') else return false
+  (hint, some(tail)) = rest.cut(')') else return false
+  fields = lines.as_seen(head).word_list()
+  fields.size == (if entry.is_as_written { 5 } else { 4 })
+    and fields[0].parse_digits(10) == entry.clue.number
+    and (fields[1] == "across" or fields[1] == "מאוזן") == (entry.clue.direction == :across)
+    and fields[2].parse_digits(10) == entry.row
+    and fields[3].parse_digits(10) == entry.column
+    and is_hint(entry.hint, hint)
+    and entry.typed == unicode.trim(tail)
+}
+
+spec fn is_hint(hint: [Int], text: [u8]) -> Bool {
+  lengths = text.parts(',')
+  lengths.size == hint.size
+    and every at, length in lengths { lines.as_seen(length).parse_digits(10) == hint[at] }
+}
+
+// The entry's answer is what the rules make of its typed text.
 pub spec fn follows_house(entry: Entry, rules: House) -> Bool {
-  chars = entry.typed.char_list()
-  written = words.words_in(chars, rules.hyphens)
-  words.is_readable(chars)
-    and if entry.is_as_written {
-      entry.answer.squares == words.letters_in(chars)
-        and entry.answer.lengths == written.map(word => word.size)
-        and entry.answer.respellings.size == 0
+  is_answer_to(entry.answer, entry.typed.char_list(), rules, entry.is_as_written)
+}
+
+// `as-written` turns off the house's spellings, but not its rule for hyphens.
+spec fn is_answer_to(answer: Answer, typed: [Char], rules: House, is_as_written: Bool) -> Bool {
+  written = words.words_in(typed, rules.hyphens)
+  words.is_readable(typed)
+    and if is_as_written {
+      answer.squares == words.letters_in(typed)
+        and answer.lengths == written.map(word => word.size)
+        and answer.respellings.size == 0
     } else {
-      answers.is_conversion(entry.answer, written, rules)
+      answers.is_conversion(answer, written, rules)
     }
 }
