@@ -84,7 +84,7 @@ spec fn is_disputed(a: Placed, b: Placed, square: Square) -> Bool {
   held(a, square) is some(one) and held(b, square) is some(other) and one != other
 }
 
-spec fn held(answer: Placed, square: Square) -> Char? {
+pub spec fn held(answer: Placed, square: Square) -> Char? {
   below = square.row - answer.row
   leftward = square.column - answer.column
   (along, aside) = if answer.direction == :across { (leftward, below) } else { (below, leftward) }

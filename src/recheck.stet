@@ -1,5 +1,5 @@
 // Checks a puzzle by the new rules and by the old helper's counts, and says where they differ.
-import ./grid { Clash, Placed }
+import ./grid { Clash, Placed, Square }
 import ./old_helper { OldCount }
 import ./puzzles { Entry }
 
@@ -35,37 +35,40 @@ pub fn hint_verdict(counted: Counted) -> HintVerdict {
   }
 }
 
-pub fn Counted.by_new_rules(self) -> Placed { @placed_as(@entry.answer.squares) }
+pub fn Counted.by_new_rules(self) -> Placed {
+  claim every square: Square { grid.held(result, square) == letter_in(@entry, square) }
 
-pub fn Counted.by_old_helper(self) -> Placed { @placed_as(@old_count.kept.char_list()) }
+  @placed_as(@entry.answer.squares)
+}
+
+pub fn Counted.by_old_helper(self) -> Placed {
+  claim every square: Square { grid.held(result, square) == old_content_in(self, square) }
+
+  @placed_as(@old_count.kept.char_list())
+}
 
 fn Counted.placed_as(self, take contents: List<Char>) -> Placed {
   Placed { row: @entry.row, column: @entry.column, direction: @entry.clue.direction, contents }
 }
 
-pub data Findings {
-  puzzle: List<Counted>,
-  exposed_clashes: List<Clash>,  // real, though the old helper misses them
-  known_clashes: List<Clash>,    // real, and the old helper sees them too
-  false_clashes: List<Clash>,    // seen only by the old helper
+pub type Findings {
+  pub readonly puzzle: List<Counted>,
+  pub readonly exposed_clashes: List<Clash>,  // real, though the old helper misses them
+  pub readonly known_clashes: List<Clash>,    // real, and the old helper sees them too
+  pub readonly false_clashes: List<Clash>,    // seen only by the old helper
 }
+  claim every clash: Clash {
+    is_real = is_real_clash(@puzzle, clash)
+    was_seen = is_old_clash(@puzzle, clash)
+    @exposed_clashes.has(clash) == (is_real and not was_seen)
+      and @known_clashes.has(clash) == (is_real and was_seen)
+      and @false_clashes.has(clash) == (was_seen and not is_real)
+  }
 
 // Both methods are laid out by the same code, so any difference comes from what they put in
 // squares.
 pub fn compare(take puzzle: List<Counted>) -> Findings {
   claim result.puzzle == old puzzle
-  claim every clash: Clash {
-    is_real = grid.is_clash(new_layout(result.puzzle), clash)
-    was_seen = grid.is_clash(old_layout(result.puzzle), clash)
-    result.exposed_clashes.has(clash) == (is_real and not was_seen)
-      and result.known_clashes.has(clash) == (is_real and was_seen)
-      and result.false_clashes.has(clash) == (was_seen and not is_real)
-  }
-
-  // A puzzle passes only if none of its answers clash, whatever the old helper says.
-  claim if not result.has_faults() {
-    every clash: Clash { not grid.is_clash(new_layout(result.puzzle), clash) }
-  }
 
   real = grid.clashes(puzzle.map(counted => counted.by_new_rules()))
   seen = grid.clashes(puzzle.map(counted => counted.by_old_helper()))
@@ -80,15 +83,53 @@ pub fn compare(take puzzle: List<Counted>) -> Findings {
 }
 
 pub fn Findings.has_faults(self) -> Bool {
-  claim if not result {
-    every counted in @puzzle { counted.entry.hint == counted.entry.answer.lengths }
-  }
+  claim result == not is_sound(@puzzle)
 
   not @exposed_clashes.is_empty()
     or not @known_clashes.is_empty()
     or @puzzle.any(counted => hint_verdict(counted).is_wrong())
 }
 
-spec fn new_layout(puzzle: [Counted]) -> [Placed] { puzzle.map(counted => counted.by_new_rules()) }
+// The old helper has no say in this.
+pub spec fn is_sound(puzzle: [Counted]) -> Bool {
+  (every counted in puzzle { counted.entry.hint == counted.entry.answer.lengths })
+    and every clash: Clash { not is_real_clash(puzzle, clash) }
+}
 
-spec fn old_layout(puzzle: [Counted]) -> [Placed] { puzzle.map(counted => counted.by_old_helper()) }
+// These definitions start from the entries and not from the code's layout, so that a slip in
+// placing an answer can't change them too.
+pub spec fn is_real_clash(puzzle: [Counted], clash: Clash) -> Bool {
+  clash.first < clash.second < puzzle.size
+    and letter_in(puzzle[clash.first].entry, clash.square) is some(one)
+    and letter_in(puzzle[clash.second].entry, clash.square) is some(other)
+    and one != other
+}
+
+pub spec fn is_old_clash(puzzle: [Counted], clash: Clash) -> Bool {
+  clash.first < clash.second < puzzle.size
+    and old_content_in(puzzle[clash.first], clash.square) is some(one)
+    and old_content_in(puzzle[clash.second], clash.square) is some(other)
+    and one != other
+}
+
+pub spec fn letter_in(entry: Entry, square: Square) -> Char? {
+  content_in(entry, entry.answer.squares, square)
+}
+
+pub spec fn old_content_in(counted: Counted, square: Square) -> Char? {
+  content_in(counted.entry, counted.old_count.kept.char_list(), square)
+}
+
+spec fn content_in(entry: Entry, contents: [Char], square: Square) -> Char? {
+  steps = steps_to(entry, square) else return none
+  if 0 <= steps < contents.size { contents[steps] } else { none }
+}
+
+// How far the square is from the entry's first letter, if it's in the entry's row or column.
+spec fn steps_to(entry: Entry, square: Square) -> Int? {
+  match entry.clue.direction {
+    :across if square.row == entry.row => square.column - entry.column
+    :down if square.column == entry.column => square.row - entry.row
+    else => none
+  }
+}
