@@ -68,7 +68,7 @@ pub proof fn points_never_change_the_squares(a: Str, b: Str, rules: House) {
   words.points_are_ignored(b.char_list(), rules.hyphens)
 }
 
-// A crossing compares only squares, so a final letter matches its ordinary form there.
+// crossings.stet carries this through to the grid.
 pub proof fn final_forms_never_change_the_squares(a: Str, b: Str, rules: House) {
   require words.without_final_forms(a.char_list()) == words.without_final_forms(b.char_list())
   claim if convert(a, rules) returns first and convert(b, rules) returns second {

@@ -158,10 +158,9 @@ pub spec fn follows_house(entry: Entry, rules: House) -> Bool {
 spec fn is_answer_to(answer: Answer, typed: [Char], rules: House, is_as_written: Bool) -> Bool {
   written = words.words_in(typed, rules.hyphens)
   words.is_readable(typed)
+    and (answer.respellings.size > 0 or answer.squares == words.letters_in(typed))
     and if is_as_written {
-      answer.squares == words.letters_in(typed)
-        and answer.lengths == written.map(word => word.size)
-        and answer.respellings.size == 0
+      answer.respellings.size == 0 and answer.lengths == written.map(word => word.size)
     } else {
       answers.is_conversion(answer, written, rules)
     }

@@ -1,7 +1,11 @@
 // Checks a puzzle by the new rules and by the old helper's counts, and says where they differ.
+part crossings
+
 import ./grid { Clash, Placed, Square }
+import ./house { House }
 import ./old_helper { OldCount }
 import ./puzzles { Entry }
+import ./words
 
 // An entry, with what the old helper made of its answer.
 pub data Counted { entry: Entry, old_count: OldCount }

@@ -102,17 +102,38 @@ proof fn progress_ignores_points(chars: [Char], hyphens: Hyphens) {
   claim progress(chars, hyphens) == progress(unpointed(chars), hyphens)
 }
 
-pub spec fn without_final_forms(chars: [Char]) -> [Char] {
-  chars.map(c => match c {
+pub spec fn without_final_forms(chars: [Char]) -> [Char] { chars.map(c => ordinary_form(c)) }
+
+pub spec fn ordinary_form(c: Char) -> Char {
+  match c {
     'ך' => 'כ'
     'ם' => 'מ'
     'ן' => 'נ'
     'ף' => 'פ'
     'ץ' => 'צ'
     else => c
-  })
+  }
 }
 
 pub proof fn final_forms_are_ignored(chars: [Char], hyphens: Hyphens) {
   claim words_in(chars, hyphens) == words_in(without_final_forms(chars), hyphens)
+}
+
+pub spec fn bare(chars: [Char]) -> [Char] { without_final_forms(unpointed(chars)) }
+
+pub proof fn bare_text_has_the_same_words(chars: [Char], hyphens: Hyphens) {
+  claim words_in(chars, hyphens) == words_in(bare(chars), hyphens)
+  claim letters_in(chars) == letters_in(bare(chars))
+
+  points_are_ignored(chars, hyphens)
+  final_forms_are_ignored(unpointed(chars), hyphens)
+}
+
+// A typed letter fills the square after those of the text before it.
+pub proof fn letter_keeps_its_place(chars: [Char], at: Size) {
+  require at < chars.size and chars[at] is 'א'..='ת'
+  claim letters_in(chars[..at]).size < letters_in(chars).size
+    and letters_in(chars)[letters_in(chars[..at]).size] == ordinary_form(chars[at])
+
+  prove chars == chars[..at] + [chars[at]] + chars[at + 1..]
 }
