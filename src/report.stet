@@ -3,13 +3,14 @@
 // A terminal reorders digits and punctuation that follow Hebrew. So in every line here, Hebrew is
 // followed only by an English word or the line's end.
 import ./answers { Answer, Respelling }
-import ./grid { Clash, Placed }
+import ./grid { Clash, Placed, Square }
 import ./letters { Letter }
 import ./puzzles { Clue }
 import ./recheck { Counted, Findings }
 
 pub fn conversion(typed: Str, answer: Answer) -> List<Text> {
   claim every respelling in answer.respellings { result.has(spelling_line(respelling)) }
+  claim result.size == 3 + answer.respellings.size  // No other spelling is listed.
 
   [
     "answer: {visible(typed)}",
@@ -20,40 +21,101 @@ pub fn conversion(typed: Str, answer: Answer) -> List<Text> {
 
 fn spelling_line(respelling: Respelling) -> Text { "spelling: {substitution(respelling)}" }
 
+// The sections of a puzzle's report, in the order that they're printed.
+table Topic       | title: Str {
+  wrong_hints     | "Wrong length hints"
+  exposed_clashes | "Newly exposed clashes"
+  known_clashes   | "Clashes that the old helper also sees"
+  false_clashes   | "False clashes, which only the old helper sees"
+  false_alarms    | "Right hints that the old helper disputes"
+  spellings       | "Spellings substituted"
+}
+
 pub fn findings(name: Str, found: Findings) -> List<Text> {
+  // The report is the verdict and each section in turn, with nothing else.
+  claim result == [headline(name, found)] + Topic.all.flat_map(topic => section(topic, found))
+
+  // Whatever the old helper says, she's told of each wrong hint, real clash and substitution.
+  claim every counted in found.puzzle {
+    if counted.entry.hint != counted.entry.answer.lengths {
+      result.has(item_line(wrong_hint(counted)))
+    }
+  }
+
+  claim every clash: Clash {
+    if recheck.is_real_clash(found.puzzle, clash) {
+      result.has(item_line(real_clash(clash, found.puzzle)))
+    }
+  }
+
   claim every counted in found.puzzle {
     every respelling in counted.entry.answer.respellings {
       result.has(item_line(clue_substitution(counted.entry.clue, respelling)))
     }
   }
 
-  puzzle = found.puzzle
-  verdict = if found.has_faults() { "needs mending" } else { "is sound" }
-  wrong = puzzle.filter(counted => recheck.hint_verdict(counted).is_wrong())
-  alarms = puzzle.filter(counted => recheck.hint_verdict(counted) == :false_alarm)
-  new_layout = puzzle.map(counted => counted.by_new_rules())
-  old_layout = puzzle.map(counted => counted.by_old_helper())
-  exposed = found.exposed_clashes.map(clash => clash_line(clash, puzzle, new_layout))
-  known = found.known_clashes.map(clash => clash_line(clash, puzzle, new_layout))
-  imagined = found.false_clashes.map(clash => clash_line(clash, puzzle, old_layout))
+  lines = [headline(name, found)] + Topic.all.flat_map(topic => section(topic, found))
+  prove every topic in Topic.all {
+    every line in section(topic, found) { lines.has(line) }
+  }
 
-  ["{visible(name)} {verdict}: {puzzle.size.with_noun("answer", "answers")} checked"]
-    + section("Wrong length hints", wrong.map(counted => wrong_hint(counted)))
-    + section("Newly exposed clashes", exposed)
-    + section("Clashes that the old helper also sees", known)
-    + section("False clashes, which only the old helper sees", imagined)
-    + section(
-      "Right hints that the old helper disputes",
-      alarms.map(counted => false_alarm(counted)),
-    )
-    + section("Spellings substituted", substitutions(puzzle))
+  prove every topic: Topic {
+    every item: Text {
+      if belongs_under(topic, item, found.puzzle) { lines.has(item_line(item)) }
+    }
+  } by {
+    prove Topic.all.has(topic)
+  }
+
+  lines
 }
 
-fn section(title: Str, items: [Text]) -> List<Text> {
-  claim every item in items { result.has(item_line(item)) }
+fn headline(name: Str, found: Findings) -> Text {
+  claim if recheck.is_sound(found.puzzle) {
+    result.starts_with("{visible(name)} is sound:")
+  } else {
+    result.starts_with("{visible(name)} needs mending:")
+  }
 
-  if items.is_empty() { return [] }
-  ["  {title}:"] + items.map(item => item_line(item))
+  verdict = if found.has_faults() { "needs mending" } else { "is sound" }
+  "{visible(name)} {verdict}: {found.puzzle.size.with_noun("answer", "answers")} checked"
+}
+
+fn section(topic: Topic, found: Findings) -> List<Text> {
+  claim every item: Text {
+    if belongs_under(topic, item, found.puzzle) { result.has(item_line(item)) }
+  }
+
+  // Under the topic's title there's nothing but what belongs there. So a real clash is never called
+  // false, and a right hint is never called wrong.
+  claim result.is_empty() or result[0] == "  {topic.title}:"
+  claim every at in 1..result.size {
+    any item: Text {
+      belongs_under(topic, item, found.puzzle) and result[at] == item_line(item)
+    }
+  }
+
+  listed = items(topic, found)
+  if listed.is_empty() { return [] }
+  ["  {topic.title}:"] + listed.map(item => item_line(item))
+}
+
+fn items(topic: Topic, found: Findings) -> List<Text> {
+  claim every item: Text { result.has(item) == belongs_under(topic, item, found.puzzle) }
+
+  puzzle = found.puzzle
+  match topic {
+    :wrong_hints => puzzle
+      .filter(counted => recheck.hint_verdict(counted).is_wrong())
+      .map(counted => wrong_hint(counted))
+    :exposed_clashes => found.exposed_clashes.map(clash => real_clash(clash, puzzle))
+    :known_clashes => found.known_clashes.map(clash => real_clash(clash, puzzle))
+    :false_clashes => found.false_clashes.map(clash => false_clash(clash, puzzle))
+    :false_alarms => puzzle
+      .filter(counted => recheck.hint_verdict(counted) == :false_alarm)
+      .map(counted => false_alarm(counted))
+    :spellings => substitutions(puzzle)
+  }
 }
 
 fn item_line(item: Str) -> Text { "    {item}" }
@@ -76,13 +138,28 @@ fn false_alarm(counted: Counted) -> Text {
   "{label(entry.clue)} has {hint(entry.hint)}, but the old helper counts {counted.old_count.total}: {visible(entry.typed)}"
 }
 
-fn clash_line(clash: Clash, puzzle: [Counted], layout: [Placed]) -> Text {
-  sides = [clash.first, clash.second].map(at => {
-    content = layout[at].at(clash.square) else panic("both answers of a clash fill its square")
-    "{label(puzzle[at].entry.clue)} has {letters.name(content)}"
-  })
+fn real_clash(clash: Clash, puzzle: [Counted]) -> Text {
+  clash_line(clash, puzzle, puzzle[clash.first].by_new_rules(), puzzle[clash.second].by_new_rules())
+}
 
-  "row {clash.square.row}, column {clash.square.column}: {sides.join(" but ")}"
+fn false_clash(clash: Clash, puzzle: [Counted]) -> Text {
+  clash_line(
+    clash,
+    puzzle,
+    puzzle[clash.first].by_old_helper(),
+    puzzle[clash.second].by_old_helper(),
+  )
+}
+
+fn clash_line(clash: Clash, puzzle: [Counted], first: Placed, second: Placed) -> Text {
+  one = side(puzzle[clash.first].entry.clue, first, clash.square)
+  other = side(puzzle[clash.second].entry.clue, second, clash.square)
+  "row {clash.square.row}, column {clash.square.column}: {one} but {other}"
+}
+
+fn side(clue: Clue, answer: Placed, square: Square) -> Text {
+  content = answer.at(square) else panic("both answers of a clash fill its square")
+  "{label(clue)} has {letters.name(content)}"
 }
 
 fn substitutions(puzzle: [Counted]) -> List<Text> {
@@ -126,4 +203,38 @@ fn visible(typed: Str) -> Text {
   }
 
   shown
+}
+
+// Just what each section has to list. It's worked out from the entries, and not from the findings.
+spec fn belongs_under(topic: Topic, item: Text, puzzle: [Counted]) -> Bool {
+  match topic {
+    :wrong_hints => any counted in puzzle {
+      counted.entry.hint != counted.entry.answer.lengths and item == wrong_hint(counted)
+    }
+    :exposed_clashes => any clash: Clash {
+      recheck.is_real_clash(puzzle, clash)
+        and not recheck.is_old_clash(puzzle, clash)
+        and item == real_clash(clash, puzzle)
+    }
+    :known_clashes => any clash: Clash {
+      recheck.is_real_clash(puzzle, clash)
+        and recheck.is_old_clash(puzzle, clash)
+        and item == real_clash(clash, puzzle)
+    }
+    :false_clashes => any clash: Clash {
+      recheck.is_old_clash(puzzle, clash)
+        and not recheck.is_real_clash(puzzle, clash)
+        and item == false_clash(clash, puzzle)
+    }
+    :false_alarms => any counted in puzzle {
+      counted.entry.hint == counted.entry.answer.lengths
+        and counted.entry.hint.sum() != counted.old_count.total
+        and item == false_alarm(counted)
+    }
+    :spellings => any counted in puzzle {
+      any respelling in counted.entry.answer.respellings {
+        item == clue_substitution(counted.entry.clue, respelling)
+      }
+    }
+  }
 }
