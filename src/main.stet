@@ -39,10 +39,30 @@ fn complain(outcome: Outcome, message: Str) -> u8 {
   io.report(outcome.exit_code, "squares: {system.unquoted_line(message)}")
 }
 
-fn print_lines(lines: [Text]) { io.write_stdout(lines.map(line => "{line}\n").join("")) }
+fn print_lines(lines: [Text]) {
+  claim if succeeds { io.printed() == lines.flat_map(line => "{line}\n".bytes) }
+
+  var output = ""
+  for line in lines { output.add("{line}\n") }
+  io.write_stdout(output)
+}
 
 // An answer that's refused doesn't stop the others from being shown.
 fn convert_all(texts: [Text], rules: House) -> u8 {
+  // Each answer is converted in turn, and its report is printed.
+  claim if succeeds { answers.convert.calls.size == texts.size }
+  claim before answers.convert(text, used) {
+    text == texts[answers.convert.calls.size] and used == rules
+  }
+
+  claim if succeeds {
+    after answers.convert returned answer {
+      any report.conversion(_, shown) returned lines {
+        shown == answer and print_lines(lines) returned _
+      }
+    }
+  }
+
   var exit_code = Outcome.clean.exit_code
   for at, text in texts {
     answer = answers.convert(text, rules) catch e {
@@ -66,13 +86,39 @@ fn read_house(file: cli.File) -> House {
 }
 
 fn read_puzzle(file: cli.File, rules: House) -> List<Counted> {
+  claim if succeeds {
+    any io.read_text(path, _) returned text {
+      path == file.path()
+        and puzzles.is_read_from(result.map(counted => counted.entry), text, rules)
+    }
+  }
+
   text = read_text(file)
   entries = puzzles.parse(text, rules) catch e { fail BadInput { message: "{file}: {e}" } }
-  entries.map(entry => Counted { entry, old_count: OldHelper.count(entry.typed) })
+  puzzle = entries.map(entry => Counted { entry, old_count: OldHelper.count(entry.typed) })
+  prove puzzle.map(counted => counted.entry) == entries
+  puzzle
 }
 
 // A puzzle that's refused doesn't stop the others from being checked.
 fn check_all(files: [cli.File], rules: House) -> u8 {
+  // Each puzzle is read in turn, and its report is printed.
+  claim if succeeds { read_puzzle.calls.size == files.size }
+  claim before read_puzzle(file, used) { file == files[read_puzzle.calls.size] and used == rules }
+  claim if succeeds {
+    after read_puzzle returned puzzle {
+      any report.findings(_, found) returned lines {
+        found.puzzle == puzzle and print_lines(lines) returned _
+      }
+    }
+  }
+
+  // The exit codes are README.md's, and don't come from Outcome.
+  claim if succeeds {
+    is_all_sound = every read_puzzle returned puzzle { recheck.is_sound(puzzle) }
+    result == if read_puzzle failed _ { 2 } else if is_all_sound { 0 } else { 1 }
+  }
+
   var exit_code = Outcome.clean.exit_code
   for file in files {
     puzzle = read_puzzle(file, rules) catch e {

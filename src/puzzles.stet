@@ -45,15 +45,7 @@ pub Error is Shown {
 }
 
 pub fn parse(file: Str, rules: House) -> List<Entry> {
-  claim if succeeds {
-    every entry in result { follows_house(entry, rules) }
-  }
-
-  // Each line that isn't blank or a comment gives one entry, so no answer goes unchecked.
-  claim if succeeds {
-    saved = file.lines().filter(line => not lines.is_skipped(line))
-    result.size == saved.size and every at, entry in result { is_saved_as(entry, saved[at]) }
-  }
+  claim if succeeds { is_read_from(result, file, rules) }
 
   var entries = List<Entry>(), clues = Set<Clue>()
   for line in lines.with_content(file) {
@@ -126,6 +118,14 @@ fn parse_direction(text: Str) -> Direction {
     "across" | "מאוזן" => :across
     "down" | "מאונך" => :down
     else => fail Problem.bad_direction
+  }
+}
+
+// Each line that isn't blank or a comment gives one entry, so no answer goes unchecked.
+pub spec fn is_read_from(entries: [Entry], file: Str, rules: House) -> Bool {
+  saved = file.lines().filter(line => not lines.is_skipped(line))
+  entries.size == saved.size and every at, entry in entries {
+    is_saved_as(entry, saved[at]) and follows_house(entry, rules)
   }
 }
 
