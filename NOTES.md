@@ -20,5 +20,6 @@
 - A substitution is listed as squares, so it shows no final forms.
 - The old helper gets each answer as it was typed, with no house spelling. It's taken to accept a hint whose numbers add up to its count, and to put each character that it keeps in a square.
 - An answer is laid out at its own length, not its hint's. One that runs into another in the same direction clashes wherever their letters differ.
+- In both kinds of file, any of Unicode's line breaks ends a line, including a CR by itself.
 - A puzzle is refused at its first bad line, or if it's empty or repeats a clue's number and direction. The other puzzles are still checked, but a bad house file stops everything.
 - A puzzle's numbers run from 1 to 1,000,000,000.

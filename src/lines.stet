@@ -1,14 +1,15 @@
 // What the house file and the puzzle files have in common.
+import unicode
 import ./letters
 
 pub data Line { number: Int, text: Str }
 
 // Returns the lines that aren't blank or comments.
 pub fn with_content(file: Str) -> List<Line> {
-  claim result.map(line => line.text) == file.lines().filter(text => not is_skipped(text))
+  claim result.map(line => line.text) == split(file).filter(text => not is_skipped(text))
 
   var found = List<Line>()
-  for at, text in file.lines() {
+  for at, text in split(file) {
     seen = plain(text)
     if not seen.is_empty() and not seen.starts_with("#") {
       found.push(Line { number: at + 1, text })
@@ -17,6 +18,14 @@ pub fn with_content(file: Str) -> List<Line> {
 
   found
 }
+
+// A line ends wherever an editor may show a break, or a comment could hide the lines after it.
+pub fn split(file: Str) -> List<Str> {
+  file.lines().flat_map(line => unicode.split_where(line, c => is_line_break(c)))
+}
+
+// Unicode's line breaks. Word processors use U+000B and U+2028 for a break inside a paragraph.
+fn is_line_break(c: Char) -> Bool { c is '\n'..='\r' | '\u{85}' | '\u{2028}' | '\u{2029}' }
 
 // Returns the text as the columnist sees it: trimmed, with one kind of space, and without the
 // invisible marks that her editor may have added.

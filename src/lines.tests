@@ -5,3 +5,9 @@ test "blank lines and comments are skipped, whatever can't be seen in them, and 
 }
 
 expect plain("\u{200f} 1\u{a0}מאוזן\u{200e}\t2 ") == "1 מאוזן 2"
+
+test "each kind of line break ends one line" {
+  end = each("\n", "\r\n", "\r", "\u{b}", "\u{c}", "\u{85}", "\u{2028}", "\u{2029}")
+  expect with_content("# a{end}ים{end}{end}אם{end}")
+    == [Line { number: 2, text: "ים" }, Line { number: 4, text: "אם" }]
+}

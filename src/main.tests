@@ -137,6 +137,23 @@ test "a puzzle that can't be read doesn't stop the others, and decides the exit 
   })
 }
 
+test "a comment doesn't hide the next line, however its own line ends" with scenarios {
+  with_tool(() => {
+    write_file("house", "# hers\rspelling אמא = אימא\r")
+    write_file("p", "# January\u{2028}1 across 1 1 (3) אמא\n2 down 5 5 (2) ים\n")
+    expect run_command("--house house check p") == CommandResult {
+      exit_code: 1,
+      stdout: lines([
+        "p needs mending: 2 answers checked",
+        "  Wrong length hints:",
+        "    1 across has (3) but needs (4), and the old helper missed it: אמא",
+        "  Spellings substituted:",
+        "    1 across: אמא is filled as אימא",
+      ]),
+    }
+  })
+}
+
 test "output that can't be written is reported" with scenarios {
   with_tool(() => {
     process = start_command("convert ים")

@@ -123,7 +123,7 @@ fn parse_direction(text: Str) -> Direction {
 
 // Each line that isn't blank or a comment gives one entry, so no answer goes unchecked.
 pub spec fn is_read_from(entries: [Entry], file: Str, rules: House) -> Bool {
-  saved = file.lines().filter(line => not lines.is_skipped(line))
+  saved = lines.split(file).filter(line => not lines.is_skipped(line))
   entries.size == saved.size and every at, entry in entries {
     is_saved_as(entry, saved[at]) and follows_house(entry, rules)
   }
