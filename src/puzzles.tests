@@ -55,3 +55,16 @@ test "a damaged puzzle is read or refused, and never panics" (position: u16, new
   entries = read(chars.map(c => "{c}").join("")) catch _ { return }
   expect 1 <= entries.size <= 2
 }
+
+fn complaint(file: Str) -> Text {
+  _ = read(file) catch e { return "{e}" }
+  "none"
+}
+
+test complaint {
+  ""                                     => "the puzzle has no answers"
+  "1 down 1 1 as-typed (2) ים"           => "line 1: expected CLUE DIRECTION ROW COLUMN (HINT) ANSWER"
+  "1 down 1 1 (0) ים"                    => "line 1: a clue number, row, column or length has to be from 1 to 1,000,000,000"
+  "1 down 1 1 (2) ים?2"                  => "line 1: U+0032 (2) isn't a Hebrew letter, a point or a known mark"
+  "1 down 1 1 (2) ים\n1 down 5 5 (2) אם" => "line 2: an earlier line has the same clue number and direction"
+}
