@@ -154,6 +154,25 @@ test "a comment doesn't hide the next line, however its own line ends" with scen
   })
 }
 
+test "direction marks reach the old helper, but not the report" with scenarios {
+  with_tool(() => {
+    write_file("p\u{202e}", "1 across 1 1 (2) \u{202e}ים\n2 across 3 1 (4) א\u{202e}ם")
+    expect run_command("check p\u{202e}").stdout == lines([
+      `p\xe2\x80\xae needs mending: 2 answers checked`,
+      "  Wrong length hints:",
+      "    2 across has (4) but needs (2), and the old helper counts 3: אם",
+      "  Right hints that the old helper disputes:",
+      "    1 across has (2), but the old helper counts 3: ים",
+    ])
+  })
+}
+
+test "a command line with nothing to check isn't taken for a pass" with scenarios {
+  with_tool(() => {
+    expect run_command(each("check", "convert", "chek p")).exit_code == 2
+  })
+}
+
 test "output that can't be written is reported" with scenarios {
   with_tool(() => {
     process = start_command("convert ים")

@@ -1,0 +1,33 @@
+import ./house { House }
+import ./old_helper { OldCount }
+
+test "convert lists a spelling each time that it's used, in reading order" {
+  rules = house.parse("spelling אמא = אימא\nspelling שלחן = שולחן")
+  typed = "שלחן אמא ים\nשלחן"
+  expect conversion(typed, answers.convert(typed, rules)) == [
+    "answer: שלחן אמא ים שלחן",
+    "squares: ש ו ל ח נ א י מ א י מ ש ו ל ח נ",
+    "lengths: (5,4,2,5)",
+    "spelling: שלחנ is filled as שולחנ",
+    "spelling: אמא is filled as אימא",
+    "spelling: שלחנ is filled as שולחנ",
+  ]
+}
+
+// The proofs take it that wording a line never panics, so this tries that with any old counts.
+test "the faults are worded the same, whatever the old helper says" (
+  across: OldCount,
+  down: OldCount,
+) {
+  entries = puzzles.parse("1 across 2 3 (2) ים\n2 down 1 4 (3) אב", House {})
+  puzzle = [
+    Counted { entry: entries[0], old_count: across },
+    Counted { entry: entries[1], old_count: down },
+  ]
+  lines = findings("p", recheck.compare(puzzle))
+  expect lines[..2] == ["p needs mending: 2 answers checked", "  Wrong length hints:"]
+  expect lines[2].starts_with("    2 down has (3) but needs (2), and the old helper ")
+  expect lines[3] is "  Newly exposed clashes:" | "  Clashes that the old helper also sees:"
+  expect lines[4] == "    row 2, column 4: 1 across has מ but 2 down has ב"
+  expect not lines.any(line => line.starts_with("  False clashes"))
+}
