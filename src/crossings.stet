@@ -24,7 +24,10 @@ pub proof fn a_final_letter_matches_its_ordinary_form(
     == (words.ordinary_form(across.typed.char_list()[across_at])
       != words.ordinary_form(down.typed.char_list()[down_at]))
 
+  // The square holds the across answer's typed letter, in its ordinary form,
   words.letter_keeps_its_place(across.typed.char_list(), across_at)
+
+  // and the down answer's too.
   words.letter_keeps_its_place(down.typed.char_list(), down_at)
 }
 

@@ -63,8 +63,6 @@ pub fn findings(name: Str, found: Findings) -> List<Text> {
     every item: Text {
       if belongs_under(topic, item, found.puzzle) { lines.has(item_line(item)) }
     }
-  } by {
-    prove Topic.all.has(topic)
   }
 
   lines

@@ -134,6 +134,4 @@ pub proof fn letter_keeps_its_place(chars: [Char], at: Size) {
   require at < chars.size and chars[at] is 'א'..='ת'
   claim letters_in(chars[..at]).size < letters_in(chars).size
     and letters_in(chars)[letters_in(chars[..at]).size] == ordinary_form(chars[at])
-
-  prove chars == chars[..at] + [chars[at]] + chars[at + 1..]
 }
