@@ -3,14 +3,14 @@ import ./old_helper { OldCount }
 
 test "convert lists a spelling each time that it's used, in reading order" {
   rules = house.parse("spelling אמא = אימא\nspelling שלחן = שולחן")
-  typed = "שלחן אמא ים\nשלחן"
+  typed = "שלחן שלחן ים\nאמא"
   expect conversion(typed, answers.convert(typed, rules)) == [
-    "answer: שלחן אמא ים שלחן",
-    "squares: ש ו ל ח נ א י מ א י מ ש ו ל ח נ",
-    "lengths: (5,4,2,5)",
+    "answer: שלחן שלחן ים אמא",
+    "squares: ש ו ל ח נ ש ו ל ח נ י מ א י מ א",
+    "lengths: (5,5,2,4)",
+    "spelling: שלחנ is filled as שולחנ",
     "spelling: שלחנ is filled as שולחנ",
     "spelling: אמא is filled as אימא",
-    "spelling: שלחנ is filled as שולחנ",
   ]
 }
 
