@@ -44,14 +44,34 @@ Both kinds are UTF-8 text, in which blank lines and lines that start with `#` ar
 The direction is `across` or `down`, or in Hebrew `מאוזן` or `מאונך`. The row and column are those of the first letter, with 1 1 at the top right. The hint has the printed word lengths, first word first, with commas between them. To keep the house spellings off one answer, put `as-written` or `ככתוב` before its hint.
 
 ## What's proved
-- Adding vowel points, as characters of their own, never changes an answer's squares or word lengths, or whether it's accepted.
+Of an answer, in either command:
+- Adding vowel points, as characters of their own, never changes its squares or word lengths, or whether it's accepted.
 - Changing a final letter to its ordinary form never changes the squares or word lengths either.
 - The word lengths add up to the squares filled, and both come from the same words, in reading order.
-- Each word that's respelled gets a line in the report of either command. If none is, the squares are just the answer's letters, in order.
-- A hint is judged wrong exactly when it differs from the word lengths.
-- The clashes that are found are exactly the squares in which two answers put different things. Whatever Python returns, a real one is never classed as false, and a puzzle with a real clash or a wrong hint never passes.
+- The words that are listed as respelled are just those that a house spelling changed. If there are none, the squares are the answer's letters, in order.
+- It's refused just when it has no letters, or has a character that the rules don't know.
+
+Of a puzzle that `check` accepts, whatever Python returns:
+- Each line that isn't blank or a comment gives one answer, with that line's clue, place and hint. Its squares follow from its typed text and the house rules, and `as-written` turns off only the spellings.
+- A real clash is a square in which two answers put different letters. Where an across and a down answer cross, and neither is respelled, they clash just if the letters that she typed there differ, taking a final form as its ordinary one.
+- Retyping answers with other points or final forms changes neither the real clashes nor whether the puzzle passes, even with house spellings.
+- The puzzle is called sound just when every hint is right and there's no real clash.
+- Each section of the report has a line for everything that belongs there, and for nothing else. So every wrong hint, real clash and substitution is listed, and no real clash is listed as false.
+
+Of the commands, unless output is lost:
+- Each argument is taken in turn, and its whole report is printed if it's accepted.
+- Checking the puzzles gives code 2 if one is refused, or else 0 if all are sound, or else 1.
+
+## Where the proofs stop
+- They take the character tables as given, apart from the 27 ordinary and final letters.
+- They say that a finding gets its line, but not what that line says, nor in what order or how often `check` lists it.
+- They hold for any house, and don't say that it's the one in her house file.
+- They start from a file's lines, and don't say that a well-formed puzzle is accepted.
+- They're about runs that end, and don't rule out a crash, as when the old helper raises an exception.
 
 ## What's only tested
-- Which characters are points, marks, hyphens or word breaks, and which letters a ligature or an already pointed character stands for. The points and those characters are compared with Unicode's tables.
-- Reading the two kinds of file, the old helper, and placing each line's answer in the grid.
-- The wording of the reports, their lines for hints and clashes, printing and the exit codes. The whole output of `check` is compared with a separate model's on generated puzzles.
+- Which characters are letters, points, marks, hyphens or word breaks. Every character in Unicode is tried, against separate lists and Unicode's own tables. The letters that a ligature or an already pointed character stands for are compared with Unicode's, where it gives them.
+- Splitting a file into lines, which puzzles are refused and why, and the old helper and what it's given.
+- Reading the house file, which is compared with a model on generated files.
+- The wording and order of the reports. The whole output of `check` is compared with a separate model's on generated puzzles.
+- The command line, passing the house to a command and its code to the shell, `convert`'s exit code, and code 3.
