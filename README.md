@@ -44,7 +44,7 @@ Both kinds are UTF-8 text, in which blank lines and lines that start with `#` ar
 The direction is `across` or `down`, or in Hebrew `מאוזן` or `מאונך`. The row and column are those of the first letter, with 1 1 at the top right. The hint has the printed word lengths, first word first, with commas between them. To keep the house spellings off one answer, put `as-written` or `ככתוב` before its hint.
 
 ## What's proved
-Of an answer, in either command:
+Of converting an answer:
 - Adding vowel points, as characters of their own, never changes its squares or word lengths, or whether it's accepted.
 - Changing a final letter to its ordinary form never changes the squares or word lengths either.
 - The word lengths add up to the squares filled, and both come from the same words, in reading order.
@@ -54,7 +54,7 @@ Of an answer, in either command:
 Of a puzzle that `check` accepts, whatever Python returns:
 - Each line that isn't blank or a comment gives one answer, with that line's clue, place and hint. Its squares follow from its typed text and the house rules, and `as-written` turns off only the spellings.
 - A real clash is a square in which two answers put different letters. Where an across and a down answer cross, and neither is respelled, they clash just if the letters that she typed there differ, taking a final form as its ordinary one.
-- Retyping answers with other points or final forms changes neither the real clashes nor whether the puzzle passes, even with house spellings.
+- Retyping answers with other points, as characters of their own, or other final forms changes neither the real clashes nor whether the puzzle passes, even with house spellings.
 - The puzzle is called sound just when every hint is right and there's no real clash.
 - Each section of the report has a line for everything that belongs there, and for nothing else. So every wrong hint, real clash and substitution is listed, and no real clash is listed as false.
 

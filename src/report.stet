@@ -10,7 +10,9 @@ import ./recheck { Counted, Findings }
 
 pub fn conversion(typed: Str, answer: Answer) -> List<Text> {
   claim every respelling in answer.respellings { result.has(spelling_line(respelling)) }
-  claim result.size == 3 + answer.respellings.size  // No other spelling is listed.
+
+  // No other spelling is listed.
+  claim result.size >= 3 and result[3..] == answer.respellings.map(listed => spelling_line(listed))
 
   [
     "answer: {visible(typed)}",
