@@ -154,6 +154,20 @@ test "a comment doesn't hide the next line, however its own line ends" with scen
   })
 }
 
+test "an ellipsis that's typed as periods ends a word" with scenarios {
+  with_tool(() => {
+    write_file("p", lines(["1 across 1 1 (2,2) אם...אז", "2 across 3 1 (5) גם...וגם"]))
+    expect run_command("check p") == CommandResult {
+      exit_code: 1,
+      stdout: lines([
+        "p needs mending: 2 answers checked",
+        "  Wrong length hints:",
+        "    2 across has (5) but needs (2,3), and the old helper missed it: גם...וגם",
+      ]),
+    }
+  })
+}
+
 test "direction marks reach the old helper, but not the report" with scenarios {
   with_tool(() => {
     write_file("p\u{202e}", "1 across 1 1 (2) \u{202e}ים\n2 across 3 1 (4) א\u{202e}ם")
