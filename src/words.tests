@@ -1,3 +1,5 @@
+import unicode
+
 fn spelled(text: Str, hyphens: Hyphens = :split) -> Text {
   read(text, hyphens).map(word => word.map(letter => "{letter}").join("")).join(" ")
 }
@@ -28,4 +30,38 @@ expect spelled("ש(ו)לחן") fails :unknown_character('(')
 
 test "text with no letters is refused" {
   expect spelled(each("", " ", "\u{5b8}", "-.")) fails :no_letters
+}
+
+// What she types, and what a word processor may turn it into without her noticing.
+table Piece    | keyed: Str | typeset: Str {
+  letter       | "מ"        | "מ"
+  abbreviation | "א.ב"      | "א.ב"
+  period       | "."        | "."
+  point        | "\u{5b8}"  | "\u{5b8}"
+  ellipsis     | "..."      | "…"
+  apostrophe   | "'"        | "’"
+  quote        | "\""       | "”"
+  hyphen       | "-"        | "־"
+  dash         | "--"       | "—"
+  space        | " "        | "\u{a0}"
+}
+
+test "an answer has the same words, whether or not a word processor has typeset it" (
+  pieces: List<Piece>,
+  hyphens: Hyphens,
+) {
+  keyed = pieces.map(piece => piece.keyed).join("")
+  typeset = pieces.map(piece => piece.typeset).join("")
+  expect spelled("א{keyed}ם", hyphens) == spelled("א{typeset}ם", hyphens)
+}
+
+test "a character is read like those that Unicode says it stands for, if both are accepted" {
+  hyphens = each(Hyphens.all)
+  for code in u32(0)..=0x10ffff {
+    c = Char.of(code) else continue
+    if letters.role(c) is :unknown { continue }
+    parts = unicode.nfkd("{c}")
+    if parts.char_list().any(part => letters.role(part) is :unknown) { continue }
+    expect spelled("א{c}ם", hyphens) == spelled("א{parts}ם", hyphens)
+  }
 }
