@@ -28,8 +28,8 @@ Both commands take several arguments, and never change a file. The exit code is 
 
 ## The rules
 - Each letter fills one square, and a final letter is filled as its ordinary form. A ligature fills two.
-- Vowel points, cantillation and invisible direction marks take no square. Nor do the geresh, gershayim, quotes and periods, so an abbreviation is one word.
-- Spaces, `, ; : ! ? …`, the paseq and the sof pasuq end a word. So does a maqaf, a hyphen or a dash, unless the house joins at those.
+- Vowel points, cantillation and invisible direction marks take no square. Nor do the geresh, gershayim, quotes and single periods, so an abbreviation is one word.
+- Spaces, `, ; : ! ? …`, two or more periods in a row, the paseq and the sof pasuq end a word. So does a maqaf, a hyphen or a dash, unless the house joins at those.
 - Anything else, such as a digit or a Latin letter, is refused.
 
 ## The files

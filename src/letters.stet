@@ -8,6 +8,7 @@ pub type Role =
   | ligature(Letter, Letter)  // two letters typed as one character
   | mark                      // takes no square, and doesn't end a word
   | hyphen                    // takes no square, and the house decides whether it ends a word
+  | period                    // takes no square, and ends a word if it follows another
   | gap                       // ends a word
   | unknown
 
@@ -20,9 +21,9 @@ pub fn is_point(c: Char) -> Bool {
     or c is '\u{fb1e}' | '\u{34f}'
 }
 
-// The geresh and gershayim, what keyboards and word processors put in their place, and the period.
+// The geresh and gershayim, and what keyboards and word processors put in their place.
 pub fn is_abbreviation_mark(c: Char) -> Bool {
-  c is '\u{5f3}' | '\u{5f4}' | '\'' | '"' | '`' | '\u{b4}' | '\u{2018}'..='\u{201f}' | '.'
+  c is '\u{5f3}' | '\u{5f4}' | '\'' | '"' | '`' | '\u{b4}' | '\u{2018}'..='\u{201f}'
     or c is '\u{2032}' | '\u{2033}'
 }
 
@@ -48,10 +49,12 @@ pub fn role(c: Char) -> Role {
   }
 
   claim if is_point(c) or is_abbreviation_mark(c) { result is :mark }
+  claim (result is :period) == (c == '.')
 
   if is_ordinary(c) { return :letter(c) }
   if is_point(c) or is_abbreviation_mark(c) or is_invisible(c) { return :mark }
   if is_hyphen(c) { return :hyphen }
+  if c == '.' { return :period }
   if c.is_space() or is_punctuation(c) { return :gap }
   other_form(c)
 }

@@ -4,7 +4,7 @@ fn letters_in(text: Str) -> List<Letter> {
   text.char_list().flat_map(c => match role(c) {
     :letter(only) => [only]
     :ligature(first, second) => [first, second]
-    :mark | :hyphen | :gap | :unknown => []
+    :mark | :hyphen | :period | :gap | :unknown => []
   })
 }
 
@@ -33,7 +33,7 @@ test "a character for a pointed or wide letter fills the squares that Unicode sp
 
 // The README's rules for the characters that fill no square. These lists are written apart from the
 // code's tables, and use Unicode's own properties where it has them.
-const abbreviation_marks = "׳\u{05f4}'\"`´‘’‚‛“”„\u{201f}′\u{2033}."
+const abbreviation_marks = "׳\u{05f4}'\"`´‘’‚‛“”„\u{201f}′\u{2033}"
 const hyphens = "־-‐‑‒–—―"
 const word_breaks = ",;:!?…׀׃"
 const grapheme_joiner = "\u{34f}"
@@ -66,7 +66,7 @@ fn chars_where(is_wanted: fn(Char) -> Bool) -> List<Char> {
   chars
 }
 
-test "the points, abbreviation marks and invisible marks are the only characters that are skipped" {
+test "the points, abbreviation marks and invisible marks are the only ones that are always skipped" {
   expect chars_where(c => is_point(c)) == points().sorted()
   expect chars_where(c => is_invisible(c)) == invisibles().sorted()
   expect chars_where(c => role(c) is :mark)
@@ -75,6 +75,7 @@ test "the points, abbreviation marks and invisible marks are the only characters
 
 test "just the listed characters end a word" {
   expect chars_where(c => role(c) is :hyphen) == hyphens.char_list().sorted()
+  expect chars_where(c => role(c) is :period) == ['.']
   expect chars_where(c => role(c) is :gap)
     == (with_property("White_Space") + word_breaks.char_list()).sorted()
 }

@@ -33,18 +33,23 @@ pub fn read(text: Str, hyphens: Hyphens) -> List<Word> {
     fail TextError.unknown_character(stranger)
   }
 
-  var words = List<Word>(), word = Word()
+  var words = List<Word>(), word = Word(), follows_period = false
   for at, c in chars {
     invariant (words, word) == progress(chars[..at], hyphens)
     invariant in_a_row(words) + word == letters_in(chars[..at])
+    invariant follows_period == ends_in_period(chars[..at])
 
-    match letters.role(c) {
+    role = letters.role(c)
+    match role {
       :letter(only) => word.push(only)
       :ligature(first, second) => word.extend([first, second])
       :hyphen if hyphens == :join => {}
-      :gap | :hyphen => if not word.is_empty() { words.push(replace(edit word, [])) }
+      :period if not follows_period => {}  // One marks an abbreviation, and more are an ellipsis.
+      :gap | :hyphen | :period => if not word.is_empty() { words.push(replace(edit word, [])) }
       :mark | :unknown => {}
     }
+
+    if role is not :mark { follows_period = role is :period }
   }
 
   if not word.is_empty() { words.push(word) }
@@ -60,7 +65,7 @@ spec fn letters_of(c: Char) -> [Letter] {
   match letters.role(c) {
     :letter(only) => [only]
     :ligature(first, second) => [first, second]
-    :mark | :hyphen | :gap | :unknown => []
+    :mark | :hyphen | :period | :gap | :unknown => []
   }
 }
 
@@ -68,15 +73,24 @@ pub spec fn is_readable(chars: [Char]) -> Bool {
   letters_in(chars).size > 0 and every c in chars { letters.role(c) is not :unknown }
 }
 
-spec fn ends_word(c: Char, hyphens: Hyphens) -> Bool {
-  letters.role(c) is :gap or (letters.role(c) is :hyphen and hyphens == :split)
+spec fn ends_word(before: [Char], c: Char, hyphens: Hyphens) -> Bool {
+  letters.role(c) is :gap
+    or (letters.role(c) is :hyphen and hyphens == :split)
+    or (c == '.' and ends_in_period(before))
+}
+
+// Marks are passed over, so that a stray point or direction mark can't break up an ellipsis.
+spec fn ends_in_period(chars: [Char]) -> Bool {
+  c = chars.last() else return false
+  if letters.role(c) is :mark { ends_in_period(chars[..chars.size - 1]) } else { c == '.' }
 }
 
 // The words that have ended, and the one that's still being read.
 spec fn progress(chars: [Char], hyphens: Hyphens) -> ([[Letter]], [Letter]) {
   c = chars.last() else return ([], [])
-  (ended, open) = progress(chars[..chars.size - 1], hyphens)
-  if ends_word(c, hyphens) and open.size > 0 {
+  before = chars[..chars.size - 1]
+  (ended, open) = progress(before, hyphens)
+  if ends_word(before, c, hyphens) and open.size > 0 {
     (ended + [open], [])
   } else {
     (ended, open + letters_of(c))
@@ -100,6 +114,7 @@ pub proof fn points_are_ignored(chars: [Char], hyphens: Hyphens) {
 
 proof fn progress_ignores_points(chars: [Char], hyphens: Hyphens) {
   claim progress(chars, hyphens) == progress(unpointed(chars), hyphens)
+  claim ends_in_period(chars) == ends_in_period(unpointed(chars))
 }
 
 pub spec fn without_final_forms(chars: [Char]) -> [Char] { chars.map(c => ordinary_form(c)) }
@@ -117,6 +132,13 @@ pub spec fn ordinary_form(c: Char) -> Char {
 
 pub proof fn final_forms_are_ignored(chars: [Char], hyphens: Hyphens) {
   claim words_in(chars, hyphens) == words_in(without_final_forms(chars), hyphens)
+
+  progress_ignores_final_forms(chars, hyphens)
+}
+
+proof fn progress_ignores_final_forms(chars: [Char], hyphens: Hyphens) {
+  claim progress(chars, hyphens) == progress(without_final_forms(chars), hyphens)
+  claim ends_in_period(chars) == ends_in_period(without_final_forms(chars))
 }
 
 pub spec fn bare(chars: [Char]) -> [Char] { without_final_forms(unpointed(chars)) }

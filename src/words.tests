@@ -18,6 +18,11 @@ test "an abbreviation is one word, whichever mark it has" {
   expect spelled("א.ב. יהושע") == "אב יהושע"
 }
 
+test "periods in a row end a word, even with marks between them" {
+  expect spelled("אם{each("..", "...", "....", ".\u{200f}.", ".\u{5b8}.")}אז") == "אמ אז"
+  expect spelled("...א.ב...ג.ד...") == "אב גד"
+}
+
 test "a hyphen ends a word unless the house joins at hyphens" {
   text = "בית{each('\u{5be}', '-', '\u{2013}')}ספר"
   expect spelled(text, :split) == "בית ספר"
