@@ -51,6 +51,21 @@ test "nothing is converted without the house file that was asked for" with scena
   })
 }
 
+test "a second house file is refused, and doesn't quietly replace the first" with scenarios {
+  with_tool(() => {
+    write_file("spellings", "spelling אמא = אימא")
+    write_file("hyphens", "hyphens join")
+    write_file("p", "1 across 1 1 (3) אמא")
+    command = each(
+      "--house spellings --house hyphens check p",
+      "--house spellings convert אמא --house hyphens",
+    )
+
+    expect run_command(command)
+      == CommandResult { exit_code: 2, stderr: "squares: --house was given twice (see --help)\n" }
+  })
+}
+
 test "check lists wrong hints, false alarms and substitutions" with scenarios {
   with_tool(() => {
     write_file("house", "spelling אמא = אימא")
