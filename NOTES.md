@@ -22,4 +22,5 @@
 - An answer is laid out at its own length, not its hint's. One that runs into another in the same direction clashes wherever their letters differ.
 - In both kinds of file, any of Unicode's line breaks ends a line, including a CR by itself.
 - A puzzle is refused at its first bad line, or if it's empty or repeats a clue's number and direction. The other puzzles are still checked, but a bad house file stops everything.
+- A run has at most one house file, and a second `--house` is refused.
 - A puzzle's numbers run from 1 to 1,000,000,000.

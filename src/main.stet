@@ -147,6 +147,6 @@ fn run(options: Options) -> u8 {
 }
 
 fn main() -> u8 {
-  options = cli.read<Options>("squares") catch e { return cli.report(e) }
+  options = cli.read<Options>("squares", reject_repeats: true) catch e { return cli.report(e) }
   run(options) catch e { complain(:output_lost, "the output is incomplete: {e}") }
 }
