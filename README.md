@@ -24,7 +24,7 @@ Build it with `stet build`, which needs Python 3.11 or later and a C compiler. T
       Spellings substituted:
         1 down: שלחנ is filled as שולחנ
 
-Both commands take several arguments, and never change a file. The exit code is 0 if all is well, 1 for a wrong hint or a real clash, 2 for input that's refused, and 3 if output was lost. The old helper's false alarms don't fail a puzzle.
+Both commands take several arguments, and never change a file. The exit code is 0 if all is well, 1 for a wrong hint or a real clash, 2 for input that's refused, and 3 if output was lost. The old helper's false alarms don't fail a puzzle. The shape of the grid isn't checked, so a sound puzzle may still have answers that touch, or one that crosses nothing.
 
 ## The rules
 - Each letter fills one square, and a final letter is filled as its ordinary form. A ligature fills two.
@@ -63,14 +63,15 @@ Of the commands, unless output is lost:
 - Checking the puzzles gives code 2 if one is refused, or else 0 if all are sound, or else 1.
 
 ## Where the proofs stop
-- They take the character tables as given, apart from the 27 ordinary and final letters.
-- They say that a finding gets its line, but not what that line says, nor in what order or how often `check` lists it.
+- They take the character tables as given, apart from the 27 ordinary and final letters. The rule about the letters that she typed at a crossing is proved for those 27, and not for ligatures or already pointed characters.
+- They say that a finding gets its line, but not what that line says, nor in what order or how often `check` lists it. Nor do they say that the squares and lengths that `convert` prints are those that it worked out.
 - They hold for any house, and don't say that it's the one in her house file.
 - They start from a file's lines, and don't say that a well-formed puzzle is accepted.
 - They're about runs that end, and don't rule out a crash, as when the old helper raises an exception.
 
 ## What's only tested
 - Which characters are letters, points, marks, hyphens or word breaks. Every character in Unicode is tried, against separate lists and Unicode's own tables. The letters that a ligature or an already pointed character stands for are compared with Unicode's, where it gives them.
+- That an answer has the same words after a word processor has replaced its quotes, dashes or `...`.
 - Splitting a file into lines, which puzzles are refused and why, and the old helper and what it's given.
 - Reading the house file, which is compared with a model on generated files.
 - The wording and order of the reports. The whole output of `check` is compared with a separate model's on generated puzzles.
