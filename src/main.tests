@@ -183,6 +183,78 @@ test "an ellipsis that's typed as periods ends a word" with scenarios {
   })
 }
 
+const joining_house = """
+  hyphens join
+  spelling שלחן = שולחן
+  spelling אמא = אימא
+  spelling כלבו = כולבו
+  """
+
+test "each part of a joined phrase is respelled and listed, in reading order" with scenarios {
+  with_tool(() => {
+    write_file("house", joining_house)
+    expect run_command("--house house convert שלחן־ערוך") == CommandResult {
+      stdout: lines([
+        "answer: שלחן־ערוך",
+        "squares: ש ו ל ח נ ע ר ו כ",
+        "lengths: (9)",
+        "spelling: שלחנ is filled as שולחנ",
+      ]),
+    }
+
+    expect run_command("--house house convert 'שֻׁלְחַן־אִמָּא שֶׁלִּי'") == CommandResult {
+      stdout: lines([
+        "answer: שֻׁלְחַן־אִמָּא שֶׁלִּי",
+        "squares: ש ו ל ח נ א י מ א ש ל י",
+        "lengths: (9,3)",
+        "spelling: שלחנ is filled as שולחנ",
+        "spelling: אמא is filled as אימא",
+      ]),
+    }
+  })
+}
+
+test "a spelling doesn't match across a hyphen, even in a house that joins" with scenarios {
+  with_tool(() => {
+    write_file("house", joining_house)
+    expect run_command("--house house convert כל־בו כלבו") == CommandResult {
+      stdout: lines([
+        "answer: כל־בו",
+        "squares: כ ל ב ו",
+        "lengths: (4)",
+        "answer: כלבו",
+        "squares: כ ו ל ב ו",
+        "lengths: (5)",
+        "spelling: כלבו is filled as כולבו",
+      ]),
+    }
+  })
+}
+
+test "a joined phrase is checked with its spellings, unless it's marked as written" with scenarios {
+  with_tool(() => {
+    write_file("house", joining_house)
+    write_file("p.txt", lines([
+      "1 across 1 1 (8) שלחן-ערוך",
+      "2 down 1 2 (3) ורד",
+      "3 across 5 1 as-written (8) שלחן-ערוך",
+    ]))
+
+    expect run_command("--house house check p.txt") == CommandResult {
+      exit_code: 1,
+      stdout: lines([
+        "p.txt needs mending: 3 answers checked",
+        "  Wrong length hints:",
+        "    1 across has (8) but needs (9), and the old helper missed it: שלחן-ערוך",
+        "  False clashes, which only the old helper sees:",
+        "    row 1, column 2: 1 across has ל but 2 down has ו",
+        "  Spellings substituted:",
+        "    1 across: שלחנ is filled as שולחנ",
+      ]),
+    }
+  })
+}
+
 test "direction marks reach the old helper, but not the report" with scenarios {
   with_tool(() => {
     write_file("p\u{202e}", "1 across 1 1 (2) \u{202e}ים\n2 across 3 1 (4) א\u{202e}ם")
