@@ -68,6 +68,14 @@ pub proof fn points_never_change_the_squares(a: Str, b: Str, rules: House) {
   words.points_are_ignored(b.char_list(), rules.hyphens)
 }
 
+// Splitting or joining at hyphens is only about how the hint is printed.
+pub proof fn joining_never_changes_the_squares(text: Str, a: House, b: House) {
+  require identical(a.spellings, b.spellings)
+  claim if convert(text, a) returns first and convert(text, b) returns second {
+    first.squares == second.squares and first.respellings == second.respellings
+  }
+}
+
 // crossings.stet carries this through to the grid.
 pub proof fn final_forms_never_change_the_squares(a: Str, b: Str, rules: House) {
   require words.without_final_forms(a.char_list()) == words.without_final_forms(b.char_list())

@@ -24,3 +24,43 @@ test "spellings that lead to each other are applied once" {
   answer = convert("אמא אימא", house.parse("spelling אמא = אימא\nspelling אימא = אמא"))
   expect answer.lengths == [4, 3] and answer.respellings.size == 2
 }
+
+// One word is made longer and one shorter. The last two spell the first if they're run together.
+table Sample | written: Str | used: Str {
+  longer     | "כלבו"       | "כולבו"
+  shorter    | "אימא"       | "אמא"
+  first_half | "כל"         | "כל"
+  last_half  | "בו"         | "בו"
+}
+
+table Link      | typed: Str    | can_join: Bool {
+  maqaf         | "\u{5be}"     | true
+  two_hyphens   | "--"          | true
+  marked_hyphen | ".-\u{200f}." | true
+  space         | " "           | false
+  space_before  | " -"          | false
+  space_after   | "- "          | false
+  ellipsis      | "-...-"       | false
+}
+
+test "each part has its own spelling, and joining only adds up their lengths" (
+  first: Sample,
+  rest: List<(Link, Sample)>,
+  hyphens: words.Hyphens,
+) {
+  var typed: Text = first.written, lengths: List<Int> = [first.used.char_count()]
+  for (link, sample) in rest {
+    typed += "{link.typed}{sample.written}"
+    if hyphens == :split or not link.can_join { lengths.push(0) }
+    lengths[lengths.size - 1] += sample.used.char_count()
+  }
+
+  rules = house.parse("hyphens {hyphens.name}\nspelling כלבו = כולבו\nspelling אימא = אמא")
+  answer = convert(typed, rules)
+  samples = [first] + rest.map(((_, sample)) => sample)
+  expect answer.squares == samples.flat_map(sample => sample.used.char_list())
+  expect answer.lengths == lengths
+  expect respelled(answer) == samples
+    .filter(sample => sample.used != sample.written)
+    .map(sample => (sample.written.char_list(), sample.used.char_list()))
+}

@@ -43,17 +43,20 @@ pub fn work_out(drafts: Drafts, joins: Bool) -> Case {
     fragments = draft.fragments + [Fragment.final_mem]
     typed: Text = fragments.map(fragment => fragment.typed).join("").trim()
     old_kept = fragments.map(fragment => fragment.old_kept).join("").char_list()
-    spaced = fragments
-      .map(fragment => fragment.squares)
-      .join("")
-      .replace("-", if joins { "" } else { " " })
-    var filled = List<Text>()
-    for word in spaced.words() {
-      is_respelled = word == "ממ" and not draft.is_as_written
-      if is_respelled { spellings += "    {label}: ממ is filled as מומ\n" }
-      filled.push(if is_respelled { "מומ" } else { word })
+    written = fragments.map(fragment => fragment.squares).join("")
+    var spaced = ""
+    for word in written.words() {
+      for piece in word.split('-') {
+        is_respelled = piece == "ממ" and not draft.is_as_written
+        if is_respelled { spellings += "    {label}: ממ is filled as מומ\n" }
+        spaced += if is_respelled { "מומ" } else { piece }
+        if not joins { spaced += " " }
+      }
+
+      spaced += " "
     }
 
+    filled = spaced.words().list()
     lengths = filled.map(word => word.char_count())
     hint: List<Int> = match draft.hint {
       :right => lengths
