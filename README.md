@@ -29,13 +29,13 @@ Both commands take several arguments, and never change a file. The exit code is 
 ## The rules
 - Each letter fills one square, and a final letter is filled as its ordinary form. A ligature fills two.
 - Vowel points, cantillation and invisible direction marks take no square. Nor do the geresh, gershayim, quotes and single periods, so an abbreviation is one word.
-- Spaces, `, ; : ! ? …`, two or more periods in a row, the paseq and the sof pasuq end a word. So does a maqaf, a hyphen or a dash, unless the house joins at those.
+- Spaces, `, ; : ! ? …`, two or more periods in a row, the paseq and the sof pasuq end a word. So does a maqaf, a hyphen or a dash. If the house joins at those, words with only hyphens between them share one length in the hint, and nothing else changes.
 - Anything else, such as a digit or a Latin letter, is refused.
 
 ## The files
 Both kinds are UTF-8 text, in which blank lines and lines that start with `#` are skipped.
 
-**A house file** is optional, and samples/house.txt is one. A line is `hyphens split` (the default), `hyphens join`, or `spelling WRITTEN = USED`, which fills the second word wherever an answer has the first.
+**A house file** is optional, and samples/house.txt is one. A line is `hyphens split` (the default), `hyphens join`, or `spelling WRITTEN = USED`, which fills the second word wherever an answer has the first. In both houses it's looked up for each part between hyphens, and never matches across one.
 
 **A puzzle** has a line for each answer, as samples/puzzle.txt does:
 
@@ -47,8 +47,9 @@ The direction is `across` or `down`, or in Hebrew `מאוזן` or `מאונך`. 
 Of converting an answer:
 - Adding vowel points, as characters of their own, never changes its squares or word lengths, or whether it's accepted.
 - Changing a final letter to its ordinary form never changes the squares or word lengths either.
-- The word lengths add up to the squares filled, and both come from the same words, in reading order.
-- The words that are listed as respelled are just those that a house spelling changed. If there are none, the squares are the answer's letters, in order.
+- Whether the house splits or joins at hyphens never changes the squares, or the spellings that are listed.
+- In both houses, the word lengths add up to the squares filled, and both come from the same words, in reading order.
+- The words that are listed as respelled are just those that a house spelling changed, in reading order, also inside a joined phrase. If there are none, the squares are the answer's letters, in order.
 - It's refused just when it has no letters, or has a character that the rules don't know.
 
 Of a puzzle that `check` accepts, whatever Python returns:

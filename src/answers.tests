@@ -8,6 +8,12 @@ test "a phrase's lengths are in reading order" {
   expect convert("תֵּל אָבִיב־יָפוֹ", House { hyphens: :join }).lengths == [2, 7]
 }
 
+test "a compound has a length for each word, unless the house joins at hyphens" {
+  text = "בית{each('\u{5be}', '-', '\u{2013}')}ספר"
+  expect convert(text, House { hyphens: :split }).lengths == [3, 3]
+  expect convert(text, House { hyphens: :join }).lengths == [6]
+}
+
 test "a house spelling is used and listed, with or without points" {
   answer = convert(each("שלחן ערוך", "שֻׁלְחָן עָרוּךְ"), house.parse("spelling שלחן = שולחן"))
   expect answer.squares == "שולחנערוכ".char_list() and answer.lengths == [5, 4]

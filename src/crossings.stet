@@ -63,8 +63,8 @@ pub proof fn retyping_never_changes_the_squares(a: Entry, b: Entry, rules: House
   require is_retyping(a, b, rules)
   claim is_filled_alike(a, b)
 
-  words.bare_text_has_the_same_words(a.typed.char_list(), rules.hyphens)
-  words.bare_text_has_the_same_words(b.typed.char_list(), rules.hyphens)
+  words.bare_text_has_the_same_words(a.typed.char_list())
+  words.bare_text_has_the_same_words(b.typed.char_list())
 }
 
 spec fn is_retyping(a: Entry, b: Entry, rules: House) -> Bool {

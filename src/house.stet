@@ -60,7 +60,7 @@ fn parse_rule(text: Str) -> Rule {
 }
 
 fn parse_word(text: Str) -> Word {
-  found = words.read(text, :split) catch e { fail Problem.bad_text(e) }
-  [word] = found else fail Problem.not_one_word
+  found = words.read(text) catch e { fail Problem.bad_text(e) }
+  [[word]] = found else fail Problem.not_one_word
   word
 }

@@ -7,7 +7,7 @@ pub type Role =
   | letter(Letter)
   | ligature(Letter, Letter)  // two letters typed as one character
   | mark                      // takes no square, and doesn't end a word
-  | hyphen                    // takes no square, and the house decides whether it ends a word
+  | hyphen                    // takes no square, and ends a word but not a compound
   | period                    // takes no square, and ends a word if it follows another
   | gap                       // ends a word
   | unknown

@@ -156,11 +156,12 @@ pub spec fn follows_house(entry: Entry, rules: House) -> Bool {
 
 // `as-written` turns off the house's spellings, but not its rule for hyphens.
 spec fn is_answer_to(answer: Answer, typed: [Char], rules: House, is_as_written: Bool) -> Bool {
-  written = words.words_in(typed, rules.hyphens)
+  written = words.compounds_in(typed)
   words.is_readable(typed)
     and (answer.respellings.size > 0 or answer.squares == words.letters_in(typed))
     and if is_as_written {
-      answer.respellings.size == 0 and answer.lengths == written.map(word => word.size)
+      answer.respellings.size == 0
+        and answer.lengths == words.as_hinted(written, rules.hyphens).map(word => word.size)
     } else {
       answers.is_conversion(answer, written, rules)
     }

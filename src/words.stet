@@ -3,7 +3,10 @@ import ./letters { Letter }
 
 pub type Word = List<Letter>
 
-// Whether a hyphenated phrase is two words or one.
+// Words that have only hyphens between them, or a word that stands alone.
+pub type Compound = List<Word>
+
+// Whether a hint gives a length for each word of a compound, or one for all of it.
 pub type Hyphens = split | join
 
 pub type TextError = unknown_character(Char) | no_letters
@@ -17,15 +20,17 @@ pub TextError is Shown {
   }
 }
 
-// Returns the words in reading order.
-pub fn read(text: Str, hyphens: Hyphens) -> List<Word> {
+// Returns the compounds in reading order. They're the same in every house.
+pub fn read(text: Str) -> List<Compound> {
   claim succeeds == is_readable(text.char_list())
-  claim if succeeds { result == words_in(text.char_list(), hyphens) }
+  claim if succeeds { result == compounds_in(text.char_list()) }
 
-  // No letter is lost, made up or moved, and no word has a length of 0.
-  claim if succeeds { in_a_row(result) == letters_in(text.char_list()) }
+  // No letter is lost, made up or moved, and no word or compound has a length of 0.
+  claim if succeeds { in_a_row(in_a_row(result)) == letters_in(text.char_list()) }
   claim if succeeds {
-    every word in result { word.size > 0 }
+    every compound in result {
+      compound.size > 0 and every word in compound { word.size > 0 }
+    }
   }
 
   chars = text.char_list()
@@ -33,31 +38,39 @@ pub fn read(text: Str, hyphens: Hyphens) -> List<Word> {
     fail TextError.unknown_character(stranger)
   }
 
-  var words = List<Word>(), word = Word(), follows_period = false
+  var compounds = List<Compound>(), compound = Compound(), word = Word(), follows_period = false
   for at, c in chars {
-    invariant (words, word) == progress(chars[..at], hyphens)
-    invariant in_a_row(words) + word == letters_in(chars[..at])
+    invariant (compounds, compound, word) == progress(chars[..at])
+    invariant in_a_row(in_a_row(compounds)) + in_a_row(compound) + word == letters_in(chars[..at])
     invariant follows_period == ends_in_period(chars[..at])
 
     role = letters.role(c)
     match role {
       :letter(only) => word.push(only)
       :ligature(first, second) => word.extend([first, second])
-      :hyphen if hyphens == :join => {}
       :period if not follows_period => {}  // One marks an abbreviation, and more are an ellipsis.
-      :gap | :hyphen | :period => if not word.is_empty() { words.push(replace(edit word, [])) }
+      :hyphen => move_unless_empty(edit word, edit compound)
+      :gap | :period => {
+        move_unless_empty(edit word, edit compound)
+        move_unless_empty(edit compound, edit compounds)
+      }
       :mark | :unknown => {}
     }
 
     if role is not :mark { follows_period = role is :period }
   }
 
-  if not word.is_empty() { words.push(word) }
-  if words.is_empty() { fail TextError.no_letters }
-  words
+  move_unless_empty(edit word, edit compound)
+  move_unless_empty(edit compound, edit compounds)
+  if compounds.is_empty() { fail TextError.no_letters }
+  compounds
 }
 
-pub spec fn in_a_row(words: [[Letter]]) -> [Letter] { words.flat_map(word => word) }
+fn move_unless_empty<T>(edit open: List<T>, edit ended: List<List<T>>) {
+  if not open.is_empty() { ended.push(replace(edit open, [])) }
+}
+
+pub spec fn in_a_row<T: Exact>(lists: [[T]]) -> [T] { lists.flat_map(list => list) }
 
 pub spec fn letters_in(chars: [Char]) -> [Letter] { chars.flat_map(c => letters_of(c)) }
 
@@ -73,10 +86,8 @@ pub spec fn is_readable(chars: [Char]) -> Bool {
   letters_in(chars).size > 0 and every c in chars { letters.role(c) is not :unknown }
 }
 
-spec fn ends_word(before: [Char], c: Char, hyphens: Hyphens) -> Bool {
-  letters.role(c) is :gap
-    or (letters.role(c) is :hyphen and hyphens == :split)
-    or (c == '.' and ends_in_period(before))
+spec fn ends_compound(before: [Char], c: Char) -> Bool {
+  letters.role(c) is :gap or (c == '.' and ends_in_period(before))
 }
 
 // Marks are passed over, so that a stray point or direction mark can't break up an ellipsis.
@@ -85,35 +96,46 @@ spec fn ends_in_period(chars: [Char]) -> Bool {
   if letters.role(c) is :mark { ends_in_period(chars[..chars.size - 1]) } else { c == '.' }
 }
 
-// The words that have ended, and the one that's still being read.
-spec fn progress(chars: [Char], hyphens: Hyphens) -> ([[Letter]], [Letter]) {
-  c = chars.last() else return ([], [])
+// The compounds that have ended, and the compound and the word that are still being read.
+spec fn progress(chars: [Char]) -> ([[[Letter]]], [[Letter]], [Letter]) {
+  c = chars.last() else return ([], [], [])
   before = chars[..chars.size - 1]
-  (ended, open) = progress(before, hyphens)
-  if ends_word(before, c, hyphens) and open.size > 0 {
-    (ended + [open], [])
+  (ended, compound, word) = progress(before)
+  if ends_compound(before, c) {
+    (closed(ended, closed(compound, word)), [], [])
+  } else if letters.role(c) is :hyphen {
+    (ended, closed(compound, word), [])
   } else {
-    (ended, open + letters_of(c))
+    (ended, compound, word + letters_of(c))
   }
 }
 
-pub spec fn words_in(chars: [Char], hyphens: Hyphens) -> [[Letter]] {
-  (ended, open) = progress(chars, hyphens)
+spec fn closed<T: Exact>(ended: [[T]], open: [T]) -> [[T]] {
   if open.size > 0 { ended + [open] } else { ended }
+}
+
+pub spec fn compounds_in(chars: [Char]) -> [[[Letter]]] {
+  (ended, compound, word) = progress(chars)
+  closed(ended, closed(compound, word))
+}
+
+// The words that a hint gives lengths for.
+pub spec fn as_hinted(compounds: [[[Letter]]], hyphens: Hyphens) -> [[Letter]] {
+  if hyphens == :join { compounds.map(compound => in_a_row(compound)) } else { in_a_row(compounds) }
 }
 
 pub spec fn unpointed(chars: [Char]) -> [Char] { chars.filter(c => not letters.is_point(c)) }
 
 // Points change neither the words nor whether the text is accepted, wherever they're put.
-pub proof fn points_are_ignored(chars: [Char], hyphens: Hyphens) {
-  claim words_in(chars, hyphens) == words_in(unpointed(chars), hyphens)
+pub proof fn points_are_ignored(chars: [Char]) {
+  claim compounds_in(chars) == compounds_in(unpointed(chars))
   claim is_readable(chars) == is_readable(unpointed(chars))
 
-  progress_ignores_points(chars, hyphens)
+  progress_ignores_points(chars)
 }
 
-proof fn progress_ignores_points(chars: [Char], hyphens: Hyphens) {
-  claim progress(chars, hyphens) == progress(unpointed(chars), hyphens)
+proof fn progress_ignores_points(chars: [Char]) {
+  claim progress(chars) == progress(unpointed(chars))
   claim ends_in_period(chars) == ends_in_period(unpointed(chars))
 }
 
@@ -130,25 +152,25 @@ pub spec fn ordinary_form(c: Char) -> Char {
   }
 }
 
-pub proof fn final_forms_are_ignored(chars: [Char], hyphens: Hyphens) {
-  claim words_in(chars, hyphens) == words_in(without_final_forms(chars), hyphens)
+pub proof fn final_forms_are_ignored(chars: [Char]) {
+  claim compounds_in(chars) == compounds_in(without_final_forms(chars))
 
-  progress_ignores_final_forms(chars, hyphens)
+  progress_ignores_final_forms(chars)
 }
 
-proof fn progress_ignores_final_forms(chars: [Char], hyphens: Hyphens) {
-  claim progress(chars, hyphens) == progress(without_final_forms(chars), hyphens)
+proof fn progress_ignores_final_forms(chars: [Char]) {
+  claim progress(chars) == progress(without_final_forms(chars))
   claim ends_in_period(chars) == ends_in_period(without_final_forms(chars))
 }
 
 pub spec fn bare(chars: [Char]) -> [Char] { without_final_forms(unpointed(chars)) }
 
-pub proof fn bare_text_has_the_same_words(chars: [Char], hyphens: Hyphens) {
-  claim words_in(chars, hyphens) == words_in(bare(chars), hyphens)
+pub proof fn bare_text_has_the_same_words(chars: [Char]) {
+  claim compounds_in(chars) == compounds_in(bare(chars))
   claim letters_in(chars) == letters_in(bare(chars))
 
-  points_are_ignored(chars, hyphens)
-  final_forms_are_ignored(unpointed(chars), hyphens)
+  points_are_ignored(chars)
+  final_forms_are_ignored(unpointed(chars))
 }
 
 // A typed letter fills the square after those of the text before it.

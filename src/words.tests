@@ -1,7 +1,10 @@
 import unicode
 
-fn spelled(text: Str, hyphens: Hyphens = :split) -> Text {
-  read(text, hyphens).map(word => word.map(letter => "{letter}").join("")).join(" ")
+// Shows a hyphen between the words of a compound, and a space between compounds.
+fn spelled(text: Str) -> Text {
+  read(text)
+    .map(compound => compound.map(word => word.map(letter => "{letter}").join("")).join("-"))
+    .join(" ")
 }
 
 expect spelled("שָׁלוֹם") == "שלומ"
@@ -23,13 +26,12 @@ test "periods in a row end a word, even with marks between them" {
   expect spelled("...א.ב...ג.ד...") == "אב גד"
 }
 
-test "a hyphen ends a word unless the house joins at hyphens" {
-  text = "בית{each('\u{5be}', '-', '\u{2013}')}ספר"
-  expect spelled(text, :split) == "בית ספר"
-  expect spelled(text, :join) == "ביתספר"
+test "a hyphen ends a word, but not a compound" {
+  expect spelled("בית{each('\u{5be}', '-', '\u{2013}')}ספר") == "בית-ספר"
 }
 
-expect spelled("בית - ספר", :join) == "בית ספר"
+expect spelled("בית - ספר") == "בית ספר"
+expect spelled("-בית--ספר-") == "בית-ספר"
 expect spelled("ערוץ 2") fails :unknown_character('2')
 expect spelled("ש(ו)לחן") fails :unknown_character('(')
 
@@ -53,20 +55,18 @@ table Piece    | keyed: Str | typeset: Str {
 
 test "an answer has the same words, whether or not a word processor has typeset it" (
   pieces: List<Piece>,
-  hyphens: Hyphens,
 ) {
   keyed = pieces.map(piece => piece.keyed).join("")
   typeset = pieces.map(piece => piece.typeset).join("")
-  expect spelled("א{keyed}ם", hyphens) == spelled("א{typeset}ם", hyphens)
+  expect spelled("א{keyed}ם") == spelled("א{typeset}ם")
 }
 
 test "a character is read like those that Unicode says it stands for, if both are accepted" {
-  hyphens = each(Hyphens.all)
   for code in u32(0)..=0x10ffff {
     c = Char.of(code) else continue
     if letters.role(c) is :unknown { continue }
     parts = unicode.nfkd("{c}")
     if parts.char_list().any(part => letters.role(part) is :unknown) { continue }
-    expect spelled("א{c}ם", hyphens) == spelled("א{parts}ם", hyphens)
+    expect spelled("א{c}ם") == spelled("א{parts}ם")
   }
 }
