@@ -255,6 +255,55 @@ test "a joined phrase is checked with its spellings, unless it's marked as writt
   })
 }
 
+test "a hint may have hyphens, and only its lengths are compared" with scenarios {
+  with_tool(() => {
+    write_file("p.txt", lines([
+      "1 across 1 1 (3-3) בית-ספר",
+      "2 across 3 1 (3־3,5) בית-ספר תיכון",
+      "3 across 5 1 (4 – 3) נווה צדק",
+    ]))
+
+    expect run_command("check p.txt")
+      == CommandResult { stdout: "p.txt is sound: 3 answers checked\n" }
+  })
+}
+
+test "a wrong hint with a hyphen is listed with commas" with scenarios {
+  with_tool(() => {
+    write_file("p.txt", "1 across 1 1 (4-2) תל-אביב\n")
+    expect run_command("check p.txt") == CommandResult {
+      exit_code: 1,
+      stdout: lines([
+        "p.txt needs mending: 1 answer checked",
+        "  Wrong length hints:",
+        "    1 across has (4,2) but needs (2,4), which is the reverse, and the old helper missed it: תל-אביב",
+      ]),
+    }
+
+    write_file("house", "hyphens join\n")
+    write_file("p.txt", "1 across 1 1 (3-3) בית-ספר\n")
+    expect run_command("--house house check p.txt") == CommandResult {
+      exit_code: 1,
+      stdout: lines([
+        "p.txt needs mending: 1 answer checked",
+        "  Wrong length hints:",
+        "    1 across has (3,3) but needs (6), and the old helper missed it: בית-ספר",
+      ]),
+    }
+  })
+}
+
+test "a hint of another form is refused, with a message about its form" with scenarios {
+  with_tool(() => {
+    hint = each("()", "(3-)", "(-3)", "(3--3)", "(3 3)", "(3;3)")
+    write_file("p.txt", "1 across 1 1 {hint} בית\n")
+    expect run_command("check p.txt") == CommandResult {
+      exit_code: 2,
+      stderr: "squares: p.txt: line 1: a hint has to be numbers with commas or hyphens between them\n",
+    }
+  })
+}
+
 test "direction marks reach the old helper, but not the report" with scenarios {
   with_tool(() => {
     write_file("p\u{202e}", "1 across 1 1 (2) \u{202e}ים\n2 across 3 1 (4) א\u{202e}ם")
