@@ -1,3 +1,5 @@
+import ./letters
+
 fn read(file: Str) -> List<Entry> { parse(file, House {}) }
 
 test "a line gives the clue, its place, its hint and its answer" {
@@ -67,4 +69,59 @@ test complaint {
   "1 down 1 1 (0) ים"                    => "line 1: a clue number, row, column or length has to be from 1 to 1,000,000,000"
   "1 down 1 1 (2) ים?2"                  => "line 1: U+0032 (2) isn't a Hebrew letter, a point or a known mark"
   "1 down 1 1 (2) ים\n1 down 5 5 (2) אם" => "line 2: an earlier line has the same clue number and direction"
+}
+
+// Returns the lengths that are read from a hint, or the complaint about it.
+fn reading_of(hint: Str) -> Text {
+  entries = read("1 across 1 1 ({hint}) ים") catch e { return "{e}" }
+  "{entries[0].hint}"
+}
+
+const about_form = "line 1: a hint has to be numbers with commas or hyphens between them"
+const about_range = "line 1: a clue number, row, column or length has to be from 1 to 1,000,000,000"
+
+// What she may type where a length belongs. Its value is 0 unless it's a number in range.
+table Length | typed: Str             | is_number: Bool | value: Int {
+  plain      | "3"                    | true            | 3
+  spaced     | " 12\u{a0}"            | true            | 12
+  marked     | "\u{200f}04"           | true            | 4
+  largest    | "1000000000"           | true            | 1_000_000_000
+  zero       | "0"                    | true            | 0
+  too_large  | "1000000001"           | true            | 0
+  overflows  | "99999999999999999999" | true            | 0
+  missing    | ""                     | false           | 0
+  blank      | " "                    | false           | 0
+  two        | "3 3"                  | false           | 0
+  signed     | "+3"                   | false           | 0
+  arabic     | "\u{663}"              | false           | 0
+}
+
+table Separator | typed: Str {
+  comma         | ","
+  hyphen        | "-"
+  maqaf         | "\u{5be}"
+  dash          | "\u{2014}"
+}
+
+type MoreLengths = List<(Separator, Length)> where it.size <= 3
+
+test "a hint gives its lengths whatever separates them, or is refused for a trouble that it has" (
+  first: Length,
+  rest: MoreLengths,
+) {
+  hint = first.typed + rest.map(((between, length)) => between.typed + length.typed).join("")
+  lengths = [first] + rest.map(((_, length)) => length)
+  var expected = List<Text>()
+  if lengths.any(length => not length.is_number) { expected.push(about_form) }
+  if lengths.any(length => length.is_number and length.value == 0) { expected.push(about_range) }
+  if expected.is_empty() { expected.push("{lengths.map(length => length.value)}") }
+  expect expected.has(reading_of(hint))
+}
+
+test "just a comma, or what's a hyphen in an answer, separates the lengths of a hint" {
+  for code in u32(0)..=0x10ffff {
+    c = Char.of(code) else continue
+    lengths = parse_hint("2{c}4") catch _ { [] }
+    expect (lengths == [2, 4]) == (c == ',' or letters.role(c) is :hyphen)
+  }
 }
