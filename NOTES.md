@@ -3,7 +3,7 @@
 ## Open questions
 - **What are her house conventions?** SPEC.md doesn't list them. Squares hold only ordinary forms, and a geresh takes no square even in ג׳ירפה. Hyphens and alternative spellings vary most between papers, so she sets those in a house file. No spelling is built in.
 - **Should a spelling tell an abbreviation from a word?** It goes by squares alone, so a rule for ת״א also respells תא, and a rule for צ׳ל respells צל. Each is listed, and `as-written` undoes it. Abbreviation marks could be made to count. Points can't, since adding them must never change the squares.
-- **How are her puzzles saved?** None were given, so README.md defines a text format. Its hints have only commas, so `(3-3)` is refused as a bad number. If she prints hints for hyphenated answers that way, they could be accepted.
+- **How are her puzzles saved?** None were given, so README.md defines a text format.
 - **Should the shape of the grid be checked?** The format has no black squares, so it isn't. A puzzle is called sound even if a mistyped row takes an answer away from all its crossings, or if two answers in one row touch, or overlap with the same letters. That can happen when a spelling makes an answer longer and she mends only its hint. Touching and overlapping could be listed, unless her grids have bars between answers.
 - **What does her old helper strip?** It wasn't given either. legacy/letter_count.py is written from SPEC.md's one sentence, and hers can take its place if it has `strip_known` and `count`. If hers raises an exception, `check` stops with a traceback and code 101, and the later puzzles go unchecked. It could go on without the comparison instead.
 - **In which order does she type a hint?** The first number in the file is taken to be the first word's. A right-to-left editor shows `(2,4)` with the 2 on the left, so she may have typed hints backwards to make them print well. Those are listed as wrong, and marked as reversed.
@@ -27,4 +27,5 @@
 - In both kinds of file, any of Unicode's line breaks ends a line, including a CR by itself.
 - A puzzle is refused at its first bad line, or if it's empty or repeats a clue's number and direction. The other puzzles are still checked, but a bad house file stops everything.
 - A run has at most one house file, and a second `--house` is refused.
+- A hint's commas and hyphens may be mixed, and have spaces around them. A hint of any other form, such as `(3-)` or `(3 3)`, is refused for its form, and a length that's all digits but out of range for its range. If it has both troubles, the first decides.
 - A puzzle's numbers run from 1 to 1,000,000,000.

@@ -41,7 +41,7 @@ Both kinds are UTF-8 text, in which blank lines and lines that start with `#` ar
 
     CLUE DIRECTION ROW COLUMN (HINT) ANSWER
 
-The direction is `across` or `down`, or in Hebrew `מאוזן` or `מאונך`. The row and column are those of the first letter, with 1 1 at the top right. The hint has the printed word lengths, first word first, with commas between them. To keep the house spellings off one answer, put `as-written` or `ככתוב` before its hint.
+The direction is `across` or `down`, or in Hebrew `מאוזן` or `מאונך`. The row and column are those of the first letter, with 1 1 at the top right. The hint has the printed word lengths, first word first, with a comma, maqaf, hyphen or dash between each two. Only the lengths are compared, and not what's between them, and reports print every hint with commas. So `(3-3)` and `(3,3)` are the same hint, and both are wrong for a hyphenated answer under `hyphens join`. To keep the house spellings off one answer, put `as-written` or `ככתוב` before its hint.
 
 ## What's proved
 Of converting an answer:
@@ -74,6 +74,7 @@ Of the commands, unless output is lost:
 - Which characters are letters, points, marks, hyphens or word breaks. Every character in Unicode is tried, against separate lists and Unicode's own tables. The letters that a ligature or an already pointed character stands for are compared with Unicode's, where it gives them.
 - That an answer has the same words after a word processor has replaced its quotes, dashes or `...`.
 - Splitting a file into lines, which puzzles are refused and why, and the old helper and what it's given.
+- That a hint is accepted with any mix of commas and hyphens, and which message a bad one gets.
 - Reading the house file, which is compared with a model on generated files.
 - The wording and order of the reports. The whole output of `check` is compared with a separate model's on generated puzzles.
 - The command line, passing the house to a command and its code to the shell, `convert`'s exit code, and code 3.

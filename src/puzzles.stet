@@ -5,6 +5,7 @@ import unicode
 import ./answers { Answer }
 import ./grid { Direction, Number }
 import ./house { House }
+import ./letters
 import ./lines
 import ./words
 
@@ -22,6 +23,7 @@ pub data Entry {
 
 pub type Problem =
   | bad_shape
+  | bad_hint
   | bad_number
   | bad_direction
   | bad_answer(words.TextError)
@@ -34,6 +36,7 @@ pub Error is Shown {
     :bad_line(number, problem) = self else return "the puzzle has no answers"
     reason: Text = match problem {
       :bad_shape => "expected CLUE DIRECTION ROW COLUMN (HINT) ANSWER"
+      :bad_hint => "a hint has to be numbers with commas or hyphens between them"
       :bad_number => "a clue number, row, column or length has to be from 1 to 1,000,000,000"
       :bad_direction => "the direction has to be across or down"
       :bad_answer(error) => "{error}"
@@ -105,7 +108,19 @@ fn convert(typed: Str, rules: House, is_as_written: Bool) -> Answer {
 fn parse_hint(text: Str) -> List<Number> {
   claim if succeeds { is_hint(result, text) }
 
-  text.split(',').map(length => parse_number(lines.plain(length)))
+  var with_commas = ""
+  for c in text.chars {
+    invariant with_commas.bytes + hyphens_as_commas(_rest) == hyphens_as_commas(text)
+
+    with_commas.push_char(if letters.role(c) is :hyphen { ',' } else { c })
+  }
+
+  with_commas.split(',').map(length => parse_length(lines.plain(length)))
+}
+
+fn parse_length(text: Str) -> Number {
+  if text.is_empty() or not text.bytes.all(byte => byte.is_digit()) { fail Problem.bad_hint }
+  parse_number(text)
 }
 
 fn parse_number(text: Str) -> Number {
@@ -144,9 +159,19 @@ spec fn is_saved_as(entry: Entry, line: Str) -> Bool {
 }
 
 spec fn is_hint(hint: [Int], text: [u8]) -> Bool {
-  lengths = text.parts(',')
+  lengths = hyphens_as_commas(text).parts(',')
   lengths.size == hint.size
     and every at, length in lengths { lines.as_seen(length).parse_digits(10) == hint[at] }
+}
+
+spec fn hyphens_as_commas(text: [u8]) -> [u8] {
+  utf8_chars(text).flat_map(code => hint_bytes(code))
+}
+
+spec fn hint_bytes(code: Int) -> [u8] {
+  number = u32.of(code) else return []
+  c = Char.of(number) else return []
+  if letters.role(c) is :hyphen { "," } else { utf8_of(code) }
 }
 
 // The entry's answer is what the rules make of its typed text.

@@ -1,5 +1,3 @@
-import ./letters
-
 fn read(file: Str) -> List<Entry> { parse(file, House {}) }
 
 test "a line gives the clue, its place, its hint and its answer" {
@@ -39,11 +37,19 @@ test "a line of the wrong shape is refused" {
 
 test "each number has to be in range" {
   bad = each("0", "-1", "x", "1000000001", "99999999999999999999")
-  line = each("N down 1 1 (2) ים", "1 down N 1 (2) ים", "1 down 1 N (2) ים", "1 down 1 1 (2,N) ים")
+  line = each("N down 1 1 (2) ים", "1 down N 1 (2) ים", "1 down 1 N (2) ים")
   expect read(line.replace("N", bad)) fails :bad_line(1, :bad_number)
 }
 
-expect read("1 across 1 1 () ים") fails :bad_line(1, :bad_number)
+test "a length that's all digits has to be in range" {
+  bad = each("0", "1000000001", "99999999999999999999")
+  expect read("1 down 1 1 (2,{bad}) ים") fails :bad_line(1, :bad_number)
+}
+
+test "a hint has to be numbers with a comma or a hyphen between each two" {
+  expect read("1 down 1 1 {each("()", "(2,-1)", "(2,x)")} ים") fails :bad_line(1, :bad_hint)
+}
+
 expect read("1 up 1 1 (2) ים") fails :bad_line(1, :bad_direction)
 expect read("\n1 down 1 1 (2) sea") fails :bad_line(2, :bad_answer(:unknown_character('s')))
 expect read("1 down 1 1 (2)") fails :bad_line(1, :bad_answer(:no_letters))
