@@ -41,7 +41,7 @@ Both kinds are UTF-8 text, in which blank lines and lines that start with `#` ar
 
     CLUE DIRECTION ROW COLUMN (HINT) ANSWER
 
-The direction is `across` or `down`, or in Hebrew `מאוזן` or `מאונך`. The row and column are those of the first letter, with 1 1 at the top right. The hint has the printed word lengths, first word first, with a comma, maqaf, hyphen or dash between each two. Only the lengths are compared, and not what's between them, and reports print every hint with commas. So `(3-3)` and `(3,3)` are the same hint, and both are wrong for a hyphenated answer under `hyphens join`. To keep the house spellings off one answer, put `as-written` or `ככתוב` before its hint.
+The direction is `across` or `down`, or in Hebrew `מאוזן` or `מאונך`. The row and column are those of the first letter, with 1 1 at the top right. The hint has the printed word lengths, first word first, with a comma, maqaf, hyphen or dash between each two. Only the lengths are compared, and not what's between them, and reports print every hint with commas. So `(3-3)` and `(3,3)` are the same hint, and under `hyphens join` both are wrong for בית-ספר, which needs `(6)`. To keep the house spellings off one answer, put `as-written` or `ככתוב` before its hint.
 
 ## What's proved
 Of converting an answer:
