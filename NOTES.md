@@ -11,13 +11,15 @@ None.
 5. No letter of my answer is lost or made up. A character that the rules don't know is refused, not skipped.
 6. Every wrong hint and every real clash is listed, whatever the old helper says, and a real clash is never called false.
 7. Whether my house splits or joins at hyphens never changes an answer's squares, or the spellings that are listed for it.
+8. The drawing shows each answer's own letters in its own squares, with `?` just at the real clashes, and every other square is black.
+9. `grid` calls a puzzle sound only if `check` does, and every run of two or more squares is exactly one answer.
 
 ## Other rules
 - A house spelling matches a whole word by its squares alone. So it applies whatever the points or abbreviation marks, and not to the word with a prefix. It doesn't tell an abbreviation from a word, so a rule for ת״א also respells תא. No spelling is built in.
 - A spelling is applied once, even if its result has a rule of its own. Each side has to be one word, and two rules for one word have to agree.
 - A space beside a hyphen keeps two words apart, even under `hyphens join`.
 - A substitution is listed as squares, so it shows no final forms.
-- legacy/letter_count.py is a stand-in for her old helper, and hers can take its place if it has `strip_known` and `count`. If hers raises an exception, `check` stops with code 101, and the later puzzles go unchecked.
+- legacy/letter_count.py is a stand-in for her old helper, and hers can take its place if it has `strip_known` and `count`. If hers raises an exception, `check` or `grid` stops with code 101, and the later puzzles go unchecked.
 - The old helper gets each answer as it was typed, less the spaces around it, and with no house spelling. It's taken to accept a hint whose numbers add up to its count, and to put each character that it keeps in a square.
 - An answer is laid out at its own length, not its hint's. One that runs into another in the same direction clashes wherever their letters differ.
 - In both kinds of file, any of Unicode's line breaks ends a line, including a CR by itself.
@@ -26,3 +28,8 @@ None.
 - A hint whose lengths are in reverse order is wrong, and is marked as reversed.
 - A hint's commas and hyphens may be mixed, and have spaces around them. A hint of any other form, such as `(3-)` or `(3 3)`, is refused for its form, and a length that's all digits but out of range for its range. If it has both troubles, the first decides.
 - A puzzle's numbers run from 1 to 1,000,000,000.
+- A puzzle that's too big to draw is refused like any other, with code 2, so `grid` lists none of its hints, clashes or spellings. `check` still does. The message names the first answer in the file that goes too far, and a bad line anywhere in the file is reported instead.
+- A square with a real clash is white, so it's part of its runs and its piece.
+- An answer of one letter is numbered like any other, and falls short if a white square is next to it in its own direction.
+- Two answers that each fill the same run are a fault. They can't have the same clue number, so at least one is listed as misnumbered.
+- Only the other three shape faults hold back the wrong clue numbers. A wrong hint or a clash doesn't.
