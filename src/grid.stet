@@ -13,6 +13,14 @@ pub data Placed { row: Number, column: Number, direction: Direction, contents: L
 // A square in which two answers put different things. The answers are given by their positions.
 pub data Clash { first: Size, second: Size, square: Square }
 
+// A negative number of steps goes backward.
+pub fn Square.moved(self, direction: Direction, steps: Int) -> Square {
+  match direction {
+    :across => Square { row: @row, column: @column + steps }
+    :down => Square { row: @row + steps, column: @column }
+  }
+}
+
 // Returns what the answer puts in the square, or none if it doesn't pass through it.
 pub fn Placed.at(self, square: Square) -> Char? {
   claim result == held(self, square)

@@ -3,13 +3,15 @@
 //     CLUE DIRECTION ROW COLUMN [as-written] (HINT) ANSWER
 import unicode
 import ./answers { Answer }
-import ./grid { Direction, Number }
+import ./grid { Direction, Number, Square }
 import ./house { House }
 import ./letters
 import ./lines
 import ./words
 
 pub data Clue { number: Number, direction: Direction }
+
+pub fn Clue.label(self) -> Text { "{@number} {@direction.name}" }
 
 pub data Entry {
   clue: Clue,
@@ -20,6 +22,11 @@ pub data Entry {
   is_as_written: Bool,  // whether the house spellings are kept off it
   answer: Answer,
 }
+
+pub fn Entry.start(self) -> Square { Square { row: @row, column: @column } }
+
+// The square of the answer's letter at this position, counting from 0.
+pub fn Entry.square(self, at: Int) -> Square { @start().moved(@clue.direction, at) }
 
 pub type Problem =
   | bad_shape

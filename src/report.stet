@@ -130,12 +130,12 @@ fn wrong_hint(counted: Counted) -> Text {
     "the old helper counts {counted.old_count.total}"
   }
 
-  "{label(entry.clue)} has {hint(entry.hint)} but needs {hint(lengths)}{order}, and {helper}: {visible(entry.typed)}"
+  "{entry.clue.label()} has {hint(entry.hint)} but needs {hint(lengths)}{order}, and {helper}: {visible(entry.typed)}"
 }
 
 fn false_alarm(counted: Counted) -> Text {
   entry = counted.entry
-  "{label(entry.clue)} has {hint(entry.hint)}, but the old helper counts {counted.old_count.total}: {visible(entry.typed)}"
+  "{entry.clue.label()} has {hint(entry.hint)}, but the old helper counts {counted.old_count.total}: {visible(entry.typed)}"
 }
 
 fn real_clash(clash: Clash, puzzle: [Counted]) -> Text {
@@ -159,7 +159,7 @@ fn clash_line(clash: Clash, puzzle: [Counted], first: Placed, second: Placed) ->
 
 fn side(clue: Clue, answer: Placed, square: Square) -> Text {
   content = answer.at(square) else panic("both answers of a clash fill its square")
-  "{label(clue)} has {letters.name(content)}"
+  "{clue.label()} has {letters.name(content)}"
 }
 
 fn substitutions(puzzle: [Counted]) -> List<Text> {
@@ -180,10 +180,8 @@ fn substitutions(puzzle: [Counted]) -> List<Text> {
 }
 
 fn clue_substitution(clue: Clue, respelling: Respelling) -> Text {
-  "{label(clue)}: {substitution(respelling)}"
+  "{clue.label()}: {substitution(respelling)}"
 }
-
-fn label(clue: Clue) -> Text { "{clue.number} {clue.direction.name}" }
 
 fn substitution(respelling: Respelling) -> Text {
   "{spelled(respelling.written, "")} is filled as {spelled(respelling.used, "")}"
