@@ -1,9 +1,11 @@
 // squares [--house FILE] convert ANSWER...
 // squares [--house FILE] check PUZZLE...
+// squares [--house FILE] grid PUZZLE...
 import cli
 import io
 import system
 import ./answers
+import ./board { Board }
 import ./house { House }
 import ./old_helper { OldHelper }
 import ./puzzles
@@ -19,6 +21,7 @@ data Options {
 type Command =
   | convert(answers: Answers)  // show the squares and word lengths of each answer
   | check(puzzles: Puzzles)    // recheck hints and crossings, and compare with the old helper
+  | grid(puzzles: Puzzles)     // check each puzzle, check its shape too, and draw its grid
 
 type Puzzles = List<cli.File> where it.size > 0
 type Answers = List<Text> where it.size > 0
@@ -134,6 +137,28 @@ fn check_all(files: [cli.File], rules: House) -> u8 {
   exit_code
 }
 
+fn read_board(file: cli.File, rules: House) -> Board {
+  puzzle = read_puzzle(file, rules)
+  board.lay_out(puzzle) catch e { fail BadInput { message: "{file}: {e}" } }
+}
+
+// A puzzle that's refused doesn't stop the others from being drawn.
+fn draw_all(files: [cli.File], rules: House) -> u8 {
+  var exit_code = Outcome.clean.exit_code
+  for file in files {
+    laid = read_board(file, rules) catch e {
+      exit_code = complain(:bad_input, e.message)
+      continue
+    }
+
+    found = recheck.compare(laid.puzzle)
+    print_lines(report.with_grid("{file}", found, laid))
+    if found.has_faults() { exit_code = max(exit_code, Outcome.faults.exit_code) }
+  }
+
+  exit_code
+}
+
 fn run(options: Options) -> u8 {
   var rules = House {}
   if options.house is some(file) {
@@ -143,6 +168,7 @@ fn run(options: Options) -> u8 {
   match options.command {
     :convert(texts) => convert_all(texts, rules)
     :check(files) => check_all(files, rules)
+    :grid(files) => draw_all(files, rules)
   }
 }
 

@@ -319,7 +319,7 @@ test "direction marks reach the old helper, but not the report" with scenarios {
 
 test "a command line with nothing to check isn't taken for a pass" with scenarios {
   with_tool(() => {
-    expect run_command(each("check", "convert", "chek p")).exit_code == 2
+    expect run_command(each("check", "convert", "grid", "chek p")).exit_code == 2
   })
 }
 
@@ -339,5 +339,70 @@ test "check's whole report matches a simple model" (drafts: model.Drafts, joins:
     write_file("p", expected.puzzle)
     expect run_command("--house house check p")
       == CommandResult { exit_code: expected.exit_code, stdout: expected.report }
+  })
+}
+
+fn row(squares: Str) -> Text { "    \u{200f}{squares}\u{200f}" }
+
+test "grid refuses a puzzle that's too big to draw, and still checks the others" with scenarios {
+  with_tool(() => {
+    write_file("a.txt", "1 across 1 99 (3) בית\n")
+    write_file("b.txt", "1 across 1 98 (4) בית\n")
+    write_file("c.txt", "1 down 1000000000 1 (3) בית\n")
+    expect run_command("grid a.txt b.txt c.txt") == CommandResult {
+      exit_code: 2,
+      stdout: lines([
+        "b.txt needs mending: 1 answer checked",
+        "  Wrong length hints:",
+        "    1 across has (4) but needs (3), and the old helper counts 3: בית",
+        "  Grid:",
+        row("{"# ".repeat(97)}ב י ת"),
+      ]),
+      stderr: lines([
+        "squares: a.txt: too big to draw: 1 across goes past row or column 100",
+        "squares: c.txt: too big to draw: 1 down goes past row or column 100",
+      ]),
+    }
+
+    expect run_command("check a.txt c.txt").exit_code == 0
+  })
+}
+
+test "grid refuses what check does, in the same words" with scenarios {
+  with_tool(() => {
+    write_file("good", "1 across 1 1 (2) ים")
+    write_file("bad", "1 across 1 100 (2) ים\n2 up 1 1 (2) ים")
+    write_file("empty", "# January")
+    write_file("twice", "1 across 1 1 (2) ים\n1 across 3 1 (2) ים")
+    arguments = each("bad", "empty", "twice", "lost", "good --house bad")
+    refusal = run_command("grid {arguments}")
+    expect refusal.exit_code == 2 and refusal == run_command("check {arguments}")
+  })
+}
+
+test "a real clash is drawn as a question mark, and a false one as its letter" with scenarios {
+  with_tool(() => {
+    write_file("p", lines([
+      "1 across 1 1 (5) ג\u{5f3}ירפה",
+      "1 down 1 1 (2) גן",
+      "2 down 1 3 (2) רב",
+      "3 down 1 5 (2) פה",
+    ]))
+
+    expect run_command("grid p") == CommandResult {
+      exit_code: 1,
+      stdout: lines([
+        "p needs mending: 4 answers checked",
+        "  Newly exposed clashes:",
+        "    row 1, column 5: 1 across has ה but 3 down has פ",
+        "  False clashes, which only the old helper sees:",
+        "    row 1, column 3: 1 across has י but 2 down has ר",
+        "  Right hints that the old helper disputes:",
+        "    1 across has (5), but the old helper counts 6: ג\u{5f3}ירפה",
+        "  Grid:",
+        row("ג י ר פ ?"),
+        row("נ # ב # ה"),
+      ]),
+    }
   })
 }

@@ -1,8 +1,11 @@
 // Words the results for the columnist.
 //
-// A terminal reorders digits and punctuation that follow Hebrew. So in every line here, Hebrew is
-// followed only by an English word or the line's end.
+// A terminal reorders digits and punctuation that follow Hebrew. So in every line but a drawing's,
+// Hebrew is followed only by an English word or the line's end.
+part drawings
+
 import ./answers { Answer, Respelling }
+import ./board { Board, Content }
 import ./grid { Clash, Placed, Square }
 import ./letters { Letter }
 import ./puzzles { Clue }
