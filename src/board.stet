@@ -43,3 +43,10 @@ pub fn lay_out(take puzzle: List<Counted>) -> Board {
 
 // Past the edge, every square is black.
 pub fn Board.at(self, square: Square) -> Content { @white.get(square) else :black }
+
+pub fn Board.is_white(self, square: Square) -> Bool { @at(square) != :black }
+
+// They're in reading order.
+pub fn Board.white_squares(self) -> List<Square> {
+  @white.keys().sorted_by(square => (square.row, square.column))
+}

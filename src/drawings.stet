@@ -1,21 +1,35 @@
 // Words what `grid` adds to a puzzle's report.
 part of report
 
-pub fn with_grid(name: Str, found: Findings, laid: Board) -> List<Text> {
-  findings(name, found) + drawing("Grid", laid, square => "{symbol(laid.at(square))}")
+pub fn with_grid(name: Str, survey: Survey) -> List<Text> {
+  laid = survey.board
+  [verdict_line(name, survey.has_faults(), laid.puzzle.size)]
+    + Topic.all.flat_map(topic => section(topic, survey.found))
+    + shape_sections(survey)
+    + titled("Grid", drawing(laid, square => "{symbol(laid.at(square))}"))
 }
 
-fn drawing(title: Str, laid: Board, show: fn(Square) -> Text) -> List<Text> {
-  var lines: List<Text> = ["  {title}:"]
-  for row in 1..=laid.rows {
-    lines.push(row_line(List.filled_by(laid.columns, at => show(Square { row, column: at + 1 }))))
-  }
+fn shape_sections(survey: Survey) -> List<Text> {
+  titled("Answers that fall short of their run", survey.shortfalls.map(short => shortfall(short)))
+    + titled("Runs with no clue", survey.unclued_runs.map(run => unclued_run(run)))
+}
 
-  lines
+fn shortfall(short: Shortfall) -> Text {
+  "{short.clue.label()} fills {short.length} of {short.run_length} squares"
+}
+
+fn unclued_run(run: Run) -> Text {
+  "row {run.start.row}, column {run.start.column}: {run.length} squares {run.direction.name}"
+}
+
+fn drawing(laid: Board, show: fn(Square) -> Text) -> List<Text> {
+  List.filled_by(laid.rows, above => {
+    row_line(List.filled_by(laid.columns, at => show(Square { row: above + 1, column: at + 1 })))
+  })
 }
 
 // The right-to-left marks keep column 1 on the right of her screen.
-fn row_line(squares: [Text]) -> Text { item_line("\u{200f}{squares.join(" ")}\u{200f}") }
+fn row_line(squares: [Text]) -> Text { "\u{200f}{squares.join(" ")}\u{200f}" }
 
 fn symbol(content: Content) -> Char {
   match content {

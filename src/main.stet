@@ -11,6 +11,7 @@ import ./old_helper { OldHelper }
 import ./puzzles
 import ./recheck { Counted }
 import ./report
+import ./shape
 
 // Converts Hebrew crossword answers to squares, and rechecks saved puzzles.
 data Options {
@@ -151,9 +152,9 @@ fn draw_all(files: [cli.File], rules: House) -> u8 {
       continue
     }
 
-    found = recheck.compare(laid.puzzle)
-    print_lines(report.with_grid("{file}", found, laid))
-    if found.has_faults() { exit_code = max(exit_code, Outcome.faults.exit_code) }
+    survey = shape.survey(laid)
+    print_lines(report.with_grid("{file}", survey))
+    if survey.has_faults() { exit_code = max(exit_code, Outcome.faults.exit_code) }
   }
 
   exit_code

@@ -406,3 +406,58 @@ test "a real clash is drawn as a question mark, and a false one as its letter" w
     }
   })
 }
+
+test "grid lists the answers that run together" with scenarios {
+  with_tool(() => {
+    write_file("p.txt", lines([
+      "1 across 1 1 (4) שלום",
+      "2 across 1 5 (3) בית",
+      "3 down 1 2 (3) לחם",
+      "4 down 2 2 (2) חם",
+    ]))
+
+    expect run_command("grid p.txt") == CommandResult {
+      exit_code: 1,
+      stdout: lines([
+        "p.txt needs mending: 4 answers checked",
+        "  Answers that fall short of their run:",
+        "    1 across fills 4 of 7 squares",
+        "    2 across fills 3 of 7 squares",
+        "    4 down fills 2 of 3 squares",
+        "  Grid:",
+        row("ש ל ו מ ב י ת"),
+        row("# ח # # # # #"),
+        row("# מ # # # # #"),
+      ]),
+    }
+  })
+}
+
+test "grid lists the runs with no clue, and holds back the clue numbers" with scenarios {
+  with_tool(() => {
+    write_file("p.txt", lines([
+      "7 across 1 1 (3) בית",
+      "8 across 2 2 (3) ספר",
+      "9 down 3 1 (2) אב",
+      "10 down 3 2 (2) גן",
+    ]))
+
+    expect run_command("grid p.txt") == CommandResult {
+      exit_code: 1,
+      stdout: lines([
+        "p.txt needs mending: 4 answers checked",
+        "  Answers that fall short of their run:",
+        "    10 down fills 2 of 4 squares",
+        "  Runs with no clue:",
+        "    row 1, column 3: 2 squares down",
+        "    row 3, column 1: 2 squares across",
+        "    row 4, column 1: 2 squares across",
+        "  Grid:",
+        row("ב י ת #"),
+        row("# ס פ ר"),
+        row("א ג # #"),
+        row("ב נ # #"),
+      ]),
+    }
+  })
+}

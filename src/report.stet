@@ -10,6 +10,8 @@ import ./grid { Clash, Placed, Square }
 import ./letters { Letter }
 import ./puzzles { Clue }
 import ./recheck { Counted, Findings }
+import ./runs { Run }
+import ./shape { Shortfall, Survey }
 
 pub fn conversion(typed: Str, answer: Answer) -> List<Text> {
   claim every respelling in answer.respellings { result.has(spelling_line(respelling)) }
@@ -80,8 +82,12 @@ fn headline(name: Str, found: Findings) -> Text {
     result.starts_with("{visible(name)} needs mending:")
   }
 
-  verdict = if found.has_faults() { "needs mending" } else { "is sound" }
-  "{visible(name)} {verdict}: {found.puzzle.size.with_noun("answer", "answers")} checked"
+  verdict_line(name, found.has_faults(), found.puzzle.size)
+}
+
+fn verdict_line(name: Str, has_faults: Bool, answer_count: Size) -> Text {
+  verdict = if has_faults { "needs mending" } else { "is sound" }
+  "{visible(name)} {verdict}: {answer_count.with_noun("answer", "answers")} checked"
 }
 
 fn section(topic: Topic, found: Findings) -> List<Text> {
@@ -98,9 +104,13 @@ fn section(topic: Topic, found: Findings) -> List<Text> {
     }
   }
 
-  listed = items(topic, found)
+  titled(topic.title, items(topic, found))
+}
+
+// An empty section is left out.
+fn titled(title: Str, listed: [Text]) -> List<Text> {
   if listed.is_empty() { return [] }
-  ["  {topic.title}:"] + listed.map(item => item_line(item))
+  ["  {title}:"] + listed.map(item => item_line(item))
 }
 
 fn items(topic: Topic, found: Findings) -> List<Text> {
