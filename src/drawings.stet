@@ -12,6 +12,7 @@ pub fn with_grid(name: Str, survey: Survey) -> List<Text> {
 fn shape_sections(survey: Survey) -> List<Text> {
   titled("Answers that fall short of their run", survey.shortfalls.map(short => shortfall(short)))
     + titled("Runs with no clue", survey.unclued_runs.map(run => unclued_run(run)))
+    + titled("Answers cut off from the rest", survey.cut_off.map(clue => clue.label()))
 }
 
 fn shortfall(short: Shortfall) -> Text {

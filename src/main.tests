@@ -461,3 +461,31 @@ test "grid lists the runs with no clue, and holds back the clue numbers" with sc
     }
   })
 }
+
+test "grid lists the answers outside the main piece" with scenarios {
+  with_tool(() => {
+    write_file("a.txt", lines(["1 across 1 1 (2) אב", "3 down 2 4 (2) בר", "2 across 2 3 (2) לב"]))
+
+    write_file("b.txt", lines(["2 across 3 1 (3) ספר", "1 across 1 2 (3) בית"]))
+
+    expect run_command("grid a.txt b.txt") == CommandResult {
+      exit_code: 1,
+      stdout: lines([
+        "a.txt needs mending: 3 answers checked",
+        "  Answers cut off from the rest:",
+        "    1 across",
+        "  Grid:",
+        row("א ב # #"),
+        row("# # ל ב"),
+        row("# # # ר"),
+        "b.txt needs mending: 2 answers checked",
+        "  Answers cut off from the rest:",
+        "    2 across",
+        "  Grid:",
+        row("# ב י ת"),
+        row("# # # #"),
+        row("ס פ ר #"),
+      ]),
+    }
+  })
+}

@@ -1,5 +1,7 @@
 // Checks that a puzzle's answers make a proper crossword.
+import graph
 import ./board { Board }
+import ./grid { Direction, Square }
 import ./puzzles { Clue, Entry }
 import ./recheck { Findings }
 import ./runs { Run }
@@ -12,17 +14,22 @@ pub type Survey {
   pub readonly found: Findings,  // what `check` finds
   pub readonly shortfalls: List<Shortfall>,
   pub readonly unclued_runs: List<Run>,
+  pub readonly cut_off: List<Clue>,
 }
 
 pub fn survey(take laid: Board) -> Survey {
   found = recheck.compare(laid.puzzle)
   shortfalls = laid.puzzle.filter_map(counted => shortfall(laid, counted.entry))
   unclued_runs = runs_with_no_clue(laid)
-  Survey { board: laid, found, shortfalls, unclued_runs }
+  cut_off = outside_main_piece(laid)
+  Survey { board: laid, found, shortfalls, unclued_runs, cut_off }
 }
 
 pub fn Survey.has_faults(self) -> Bool {
-  @found.has_faults() or not @shortfalls.is_empty() or not @unclued_runs.is_empty()
+  @found.has_faults()
+    or not @shortfalls.is_empty()
+    or not @unclued_runs.is_empty()
+    or not @cut_off.is_empty()
 }
 
 fn run_of(laid: Board, entry: Entry) -> Run {
@@ -38,4 +45,31 @@ fn shortfall(laid: Board, entry: Entry) -> Shortfall? {
 fn runs_with_no_clue(laid: Board) -> List<Run> {
   clued = Set.of(laid.puzzle.map(counted => run_of(laid, counted.entry)))
   runs.all_in(laid).filter(run => run.length >= 2 and not clued.has(run))
+}
+
+// All of an answer is in the same piece as its first square.
+fn outside_main_piece(laid: Board) -> List<Clue> {
+  piece = main_piece(laid)
+  laid.puzzle
+    .filter(counted => not piece.has(counted.entry.start()))
+    .map(counted => counted.entry.clue)
+}
+
+// The piece with the most squares. A tie goes to the one that starts first in reading order.
+fn main_piece(laid: Board) -> Set<Square> {
+  var largest = Set<Square>(), seen = Set<Square>()
+  for start in laid.white_squares() {
+    if seen.has(start) { continue }
+    piece = graph.reachable([start], square => white_neighbors(laid, square))
+    seen.add_all(piece)
+    if piece.size > largest.size { largest = piece }
+  }
+
+  largest
+}
+
+fn white_neighbors(laid: Board, square: Square) -> List<Square> {
+  Direction.all
+    .flat_map(direction => [square.moved(direction, -1), square.moved(direction, 1)])
+    .filter(neighbor => laid.is_white(neighbor))
 }

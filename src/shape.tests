@@ -18,3 +18,24 @@ test "answers side by side make runs with no clue, which alone are a fault" {
     == [(1, 2, :down)]
   expect surveyed.shortfalls.is_empty() and surveyed.has_faults()
 }
+
+fn cut_off(lines: [Str]) -> List<Text> { survey_of(lines).cut_off.map(clue => clue.label()) }
+
+test "squares that only meet at a corner are in different pieces" {
+  expect cut_off(["1 across 1 1 (2) אב", "2 across 2 3 (3) גדה"]) == ["1 across"]
+}
+
+test "the main piece goes by its squares, and not by its answers or their letters" {
+  crossed = ["1 across 1 1 (2) אב", "1 down 1 1 (2) אד", "2 down 1 2 (1) ב"]
+  expect cut_off(crossed + ["3 across 4 1 (4) שלום"]) == ["1 across", "1 down", "2 down"]
+}
+
+test "a tie goes to the piece whose first square comes first, wherever its others are" {
+  expect cut_off(["2 down 1 5 (3) בית", "3 across 3 1 (3) ספר", "1 across 1 1 (1) א"])
+    == ["3 across", "1 across"]
+  expect cut_off(["2 across 1 3 (3) בית", "1 down 1 1 (3) ספר"]) == ["2 across"]
+}
+
+test "a piece is followed up and back, and through a clash" {
+  expect cut_off(["1 down 1 3 (3) בית", "3 across 3 1 (3) ספר", "2 down 2 1 (2) נס"]) == []
+}
