@@ -13,6 +13,7 @@ fn shape_sections(survey: Survey) -> List<Text> {
   titled("Answers that fall short of their run", survey.shortfalls.map(short => shortfall(short)))
     + titled("Runs with no clue", survey.unclued_runs.map(run => unclued_run(run)))
     + titled("Answers cut off from the rest", survey.cut_off.map(clue => clue.label()))
+    + titled("Wrong clue numbers", survey.wrong_numbers.map(wrong => wrong_number(wrong)))
 }
 
 fn shortfall(short: Shortfall) -> Text {
@@ -21,6 +22,10 @@ fn shortfall(short: Shortfall) -> Text {
 
 fn unclued_run(run: Run) -> Text {
   "row {run.start.row}, column {run.start.column}: {run.length} squares {run.direction.name}"
+}
+
+fn wrong_number(wrong: WrongNumber) -> Text {
+  "{wrong.clue.label()} should be {wrong.right_number}"
 }
 
 fn drawing(laid: Board, show: fn(Square) -> Text) -> List<Text> {

@@ -489,3 +489,41 @@ test "grid lists the answers outside the main piece" with scenarios {
     }
   })
 }
+
+test "grid lists wrong clue numbers, even beside a wrong hint and a clash" with scenarios {
+  with_tool(() => {
+    write_file("house.txt", "hyphens join\n")
+    write_file("p.txt", lines([
+      "1 across 1 1 (3-3) בית־ספר",
+      "3 down 1 3 (3) תות",
+      "2 down 1 6 (3) ראש",
+      "1 down 1 1 (3) דוד",
+      "4 across 1 1 (6) בית-ספר",
+    ]))
+
+    expect run_command("--house house.txt grid p.txt") == CommandResult {
+      exit_code: 1,
+      stdout: lines([
+        "p.txt needs mending: 5 answers checked",
+        "  Wrong length hints:",
+        "    1 across has (3,3) but needs (6), and the old helper counts 7: בית־ספר",
+        "  Clashes that the old helper also sees:",
+        "    row 1, column 1: 1 across has ב but 1 down has ד",
+        "    row 1, column 1: 1 down has ד but 4 across has ב",
+        "  False clashes, which only the old helper sees:",
+        "    row 1, column 6: 1 across has פ but 2 down has ר",
+        "    row 1, column 4: 1 across has U+05BE but 4 across has ס",
+        "    row 1, column 5: 1 across has ס but 4 across has פ",
+        "    row 1, column 6: 1 across has פ but 4 across has ר",
+        "  Wrong clue numbers:",
+        "    3 down should be 2",
+        "    2 down should be 3",
+        "    4 across should be 1",
+        "  Grid:",
+        row("? י ת ס פ ר"),
+        row("ו # ו # # א"),
+        row("ד # ת # # ש"),
+      ]),
+    }
+  })
+}

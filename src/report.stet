@@ -11,7 +11,7 @@ import ./letters { Letter }
 import ./puzzles { Clue }
 import ./recheck { Counted, Findings }
 import ./runs { Run }
-import ./shape { Shortfall, Survey }
+import ./shape { Shortfall, Survey, WrongNumber }
 
 pub fn conversion(typed: Str, answer: Answer) -> List<Text> {
   claim every respelling in answer.respellings { result.has(spelling_line(respelling)) }

@@ -7,6 +7,7 @@ import ./recheck { Findings }
 import ./runs { Run }
 
 pub data Shortfall { clue: Clue, length: Int, run_length: Int }
+pub data WrongNumber { clue: Clue, right_number: Int }
 
 // All that `grid` finds in a puzzle. Answers are listed in the file's order.
 pub type Survey {
@@ -15,6 +16,7 @@ pub type Survey {
   pub readonly shortfalls: List<Shortfall>,
   pub readonly unclued_runs: List<Run>,
   pub readonly cut_off: List<Clue>,
+  pub readonly wrong_numbers: List<WrongNumber>,
 }
 
 pub fn survey(take laid: Board) -> Survey {
@@ -22,7 +24,12 @@ pub fn survey(take laid: Board) -> Survey {
   shortfalls = laid.puzzle.filter_map(counted => shortfall(laid, counted.entry))
   unclued_runs = runs_with_no_clue(laid)
   cut_off = outside_main_piece(laid)
-  Survey { board: laid, found, shortfalls, unclued_runs, cut_off }
+  numbers = number_squares(laid)
+
+  // Mending any other fault of shape would shift the numbers.
+  is_settled = shortfalls.is_empty() and unclued_runs.is_empty() and cut_off.is_empty()
+  wrong_numbers = if is_settled { misnumbered(laid, numbers) } else { [] }
+  Survey { board: laid, found, shortfalls, unclued_runs, cut_off, wrong_numbers }
 }
 
 pub fn Survey.has_faults(self) -> Bool {
@@ -30,6 +37,7 @@ pub fn Survey.has_faults(self) -> Bool {
     or not @shortfalls.is_empty()
     or not @unclued_runs.is_empty()
     or not @cut_off.is_empty()
+    or not @wrong_numbers.is_empty()
 }
 
 fn run_of(laid: Board, entry: Entry) -> Run {
@@ -72,4 +80,24 @@ fn white_neighbors(laid: Board, square: Square) -> List<Square> {
   Direction.all
     .flat_map(direction => [square.moved(direction, -1), square.moved(direction, 1)])
     .filter(neighbor => laid.is_white(neighbor))
+}
+
+// Numbers the squares where answers start, from 1 in reading order.
+fn number_squares(laid: Board) -> Map<Square, Int> {
+  starts = Set.of(laid.puzzle.map(counted => counted.entry.start()))
+  var numbers = Map<Square, Int>()
+  for square in laid.white_squares() {
+    if starts.has(square) { numbers[square] = numbers.size + 1 }
+  }
+
+  numbers
+}
+
+fn misnumbered(laid: Board, numbers: Map<Square, Int>) -> List<WrongNumber> {
+  laid.puzzle
+    .map(counted => WrongNumber {
+      clue: counted.entry.clue,
+      right_number: numbers[counted.entry.start()],
+    })
+    .filter(listed => listed.clue.number != listed.right_number)
 }

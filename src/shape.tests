@@ -39,3 +39,23 @@ test "a tie goes to the piece whose first square comes first, wherever its other
 test "a piece is followed up and back, and through a clash" {
   expect cut_off(["1 down 1 3 (3) בית", "3 across 3 1 (3) ספר", "2 down 2 1 (2) נס"]) == []
 }
+
+fn wrong_numbers(lines: [Str]) -> List<(Text, Int)> {
+  survey_of(lines).wrong_numbers.map(wrong => (wrong.clue.label(), wrong.right_number))
+}
+
+test "answers that start together share a number, and no number is skipped" {
+  expect wrong_numbers(["3 down 1 3 (2) תה", "1 across 1 1 (3) בית", "2 down 1 1 (2) בר"])
+    == [("3 down", 2), ("2 down", 1)]
+}
+
+test "a run that's filled twice is never sound, even by the same word" {
+  twice = ["1 across 1 1 (3) בית", "2 across 1 1 (3) בית"]
+  expect wrong_numbers(twice) == [("2 across", 1)]
+  expect survey_of(twice).has_faults()
+}
+
+test "each other fault of shape holds back the wrong numbers" {
+  other = each("8 across 1 3 (1) ת", "8 across 2 3 (2) אב", "8 across 3 1 (2) אב")
+  expect wrong_numbers(["7 across 1 1 (3) בית", other]) == []
+}
