@@ -7,6 +7,7 @@ pub fn with_grid(name: Str, survey: Survey) -> List<Text> {
     + Topic.all.flat_map(topic => section(topic, survey.found))
     + shape_sections(survey)
     + titled("Grid", drawing(laid, square => "{symbol(laid.at(square))}"))
+    + titled("Blank grid", blank_grid(survey))
 }
 
 fn shape_sections(survey: Survey) -> List<Text> {
@@ -26,6 +27,20 @@ fn unclued_run(run: Run) -> Text {
 
 fn wrong_number(wrong: WrongNumber) -> Text {
   "{wrong.clue.label()} should be {wrong.right_number}"
+}
+
+// A faulty puzzle gets none, so that it can't be sent to print.
+fn blank_grid(survey: Survey) -> List<Text> {
+  if survey.has_faults() { return [] }
+
+  // The numbers count up from 1, so the highest is how many there are.
+  width = "{survey.numbers.size}".size
+  drawing(survey.board, square => blank_square(survey, square, width))
+}
+
+fn blank_square(survey: Survey, square: Square, width: Size) -> Text {
+  if survey.numbers.get(square) is some(number) { return "{number}".pad_start(width) }
+  if survey.board.is_white(square) { "_".repeat(width) } else { "#".repeat(width) }
 }
 
 fn drawing(laid: Board, show: fn(Square) -> Text) -> List<Text> {

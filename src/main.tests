@@ -527,3 +527,128 @@ test "grid lists wrong clue numbers, even beside a wrong hint and a clash" with 
     }
   })
 }
+
+test "a sound puzzle gets its grid and a blank one, despite a false clash" with scenarios {
+  with_tool(() => {
+    write_file("p.txt", lines([
+      "1 across 1 1 (4) שלום",
+      "3 across 3 1 (4) שמים",
+      "1 down 1 1 (3) שמש",
+      "2 down 1 4 (3) מים",
+    ]))
+
+    expect run_command("grid p.txt") == CommandResult {
+      stdout: lines([
+        "p.txt is sound: 4 answers checked",
+        "  False clashes, which only the old helper sees:",
+        "    row 1, column 4: 1 across has ם but 2 down has מ",
+        "  Grid:",
+        row("ש ל ו מ"),
+        row("מ # # י"),
+        row("ש מ י מ"),
+        "  Blank grid:",
+        row("1 _ _ 2"),
+        row("_ # # _"),
+        row("3 _ _ _"),
+      ]),
+    }
+  })
+}
+
+test "a spelling that grows into its neighbor is a fault of shape" with scenarios {
+  with_tool(() => {
+    write_file("house.txt", "spelling שלחן = שולחן\n")
+    write_file("a.txt", lines([
+      "1 down 1 1 (5) שלחן",
+      "1 across 1 1 (3) שיר",
+      "2 down 1 3 (6) רשימות",
+      "3 across 6 1 (3) בית",
+    ]))
+
+    write_file("b.txt", lines([
+      "1 down 1 1 as-written (4) שלחן",
+      "1 across 1 1 (3) שיר",
+      "2 down 1 3 (6) רשימות",
+      "3 across 6 1 (3) בית",
+    ]))
+
+    expect run_command("--house house.txt grid a.txt b.txt") == CommandResult {
+      exit_code: 1,
+      stdout: lines([
+        "a.txt needs mending: 4 answers checked",
+        "  Right hints that the old helper disputes:",
+        "    1 down has (5), but the old helper counts 4: שלחן",
+        "  Spellings substituted:",
+        "    1 down: שלחנ is filled as שולחנ",
+        "  Answers that fall short of their run:",
+        "    1 down fills 5 of 6 squares",
+        "  Grid:",
+        row("ש י ר"),
+        row("ו # ש"),
+        row("ל # י"),
+        row("ח # מ"),
+        row("נ # ו"),
+        row("ב י ת"),
+        "b.txt is sound: 4 answers checked",
+        "  Grid:",
+        row("ש י ר"),
+        row("ל # ש"),
+        row("ח # י"),
+        row("נ # מ"),
+        row("# # ו"),
+        row("ב י ת"),
+        "  Blank grid:",
+        row("1 _ 2"),
+        row("_ # _"),
+        row("_ # _"),
+        row("_ # _"),
+        row("# # _"),
+        row("3 _ _"),
+      ]),
+    }
+  })
+}
+
+test "the blank grid's squares are as wide as the highest clue number" with scenarios {
+  with_tool(() => {
+    write_file("p.txt", lines([
+      "1 מאוזן 1 1 (2) אב",
+      "2 מאונך 1 2 (2) בר",
+      "3 מאוזן 2 2 (2) רק",
+      "4 מאונך 2 3 (2) קל",
+      "5 מאוזן 3 3 (2) לב",
+      "6 מאונך 3 4 (2) בן",
+      "7 מאוזן 4 4 (2) נר",
+      "8 מאונך 4 5 (2) רץ",
+      "9 מאוזן 5 5 (2) צל",
+      "10 מאונך 5 6 (3) לֶחֶם",
+    ]))
+
+    expect run_command("grid p.txt") == CommandResult {
+      stdout: lines([
+        "p.txt is sound: 10 answers checked",
+        "  False clashes, which only the old helper sees:",
+        "    row 4, column 4: 6 down has ן but 7 across has נ",
+        "    row 5, column 5: 8 down has ץ but 9 across has צ",
+        "  Right hints that the old helper disputes:",
+        "    10 down has (3), but the old helper counts 5: לֶחֶם",
+        "  Grid:",
+        row("א ב # # # #"),
+        row("# ר ק # # #"),
+        row("# # ל ב # #"),
+        row("# # # נ ר #"),
+        row("# # # # צ ל"),
+        row("# # # # # ח"),
+        row("# # # # # מ"),
+        "  Blank grid:",
+        row(" 1  2 ## ## ## ##"),
+        row("##  3  4 ## ## ##"),
+        row("## ##  5  6 ## ##"),
+        row("## ## ##  7  8 ##"),
+        row("## ## ## ##  9 10"),
+        row("## ## ## ## ## __"),
+        row("## ## ## ## ## __"),
+      ]),
+    }
+  })
+}

@@ -17,6 +17,7 @@ pub type Survey {
   pub readonly unclued_runs: List<Run>,
   pub readonly cut_off: List<Clue>,
   pub readonly wrong_numbers: List<WrongNumber>,
+  pub readonly numbers: Map<Square, Int>,  // of the squares where answers start
 }
 
 pub fn survey(take laid: Board) -> Survey {
@@ -29,7 +30,7 @@ pub fn survey(take laid: Board) -> Survey {
   // Mending any other fault of shape would shift the numbers.
   is_settled = shortfalls.is_empty() and unclued_runs.is_empty() and cut_off.is_empty()
   wrong_numbers = if is_settled { misnumbered(laid, numbers) } else { [] }
-  Survey { board: laid, found, shortfalls, unclued_runs, cut_off, wrong_numbers }
+  Survey { board: laid, found, shortfalls, unclued_runs, cut_off, wrong_numbers, numbers }
 }
 
 pub fn Survey.has_faults(self) -> Bool {
