@@ -1,6 +1,7 @@
 // These tests run the real main on a simulated machine.
 import server/scenarios { CommandResult, run_command, start_command, write_file }
 import ./model
+import ./shape_model
 
 fn with_tool(scene: fn()) { scenarios.run(main, autostart: false, scene) }
 
@@ -649,6 +650,24 @@ test "the blank grid's squares are as wide as the highest clue number" with scen
         row("## ## ## ## ## __"),
         row("## ## ## ## ## __"),
       ]),
+    }
+  })
+}
+
+test "grid's whole report is check's, and then a simple model's" (draft: shape_model.Draft)
+    with scenarios {
+  expected = shape_model.work_out(draft)
+  with_tool(() => {
+    write_file("p", expected.puzzle)
+    checked = run_command("check p")
+    (_, some(sections)) = checked.stdout.cut('\n') else panic("check refused it: {checked.stderr}")
+    is_sound = checked.exit_code == 0 and expected.faults == ""
+    verdict = if is_sound { "is sound" } else { "needs mending" }
+    expect run_command("grid p") == CommandResult {
+      exit_code: if is_sound { 0 } else { 1 },
+      stdout: "p {verdict}: {expected.count} answer{if expected.count > 1 { "s" } else { "" }} checked\n"
+        + "{sections}{expected.faults}{expected.grid}"
+        + if is_sound { expected.blank } else { "" },
     }
   })
 }
