@@ -2,12 +2,19 @@
 part of report
 
 pub fn with_grid(name: Str, survey: Survey) -> List<Text> {
-  laid = survey.board
-  [verdict_line(name, survey.has_faults(), laid.puzzle.size)]
+  // After the verdict comes the rest of check's report, and then what `grid` adds.
+  claim result.size > 0
+    and result[1..] == findings(name, survey.found)[1..] + shape_sections(survey) + drawings(survey)
+  claim if survey.has_faults() {
+    result[0].starts_with("{visible(name)} needs mending:")
+  } else {
+    result[0].starts_with("{visible(name)} is sound:")
+  }
+
+  [verdict_line(name, survey.has_faults(), survey.board.puzzle.size)]
     + Topic.all.flat_map(topic => section(topic, survey.found))
     + shape_sections(survey)
-    + titled("Grid", drawing(laid, square => "{symbol(laid.at(square))}"))
-    + titled("Blank grid", blank_grid(survey))
+    + drawings(survey)
 }
 
 fn shape_sections(survey: Survey) -> List<Text> {
@@ -29,13 +36,31 @@ fn wrong_number(wrong: WrongNumber) -> Text {
   "{wrong.clue.label()} should be {wrong.right_number}"
 }
 
-// A faulty puzzle gets none, so that it can't be sent to print.
-fn blank_grid(survey: Survey) -> List<Text> {
-  if survey.has_faults() { return [] }
+fn drawings(survey: Survey) -> List<Text> {
+  // A faulty puzzle gets no blank grid, so that it can't be sent to print.
+  claim if survey.has_faults() { result == drawing("Grid", letter_grid(survey.board)) }
+  claim drawing("Grid", letter_grid(survey.board)).is_prefix_of(result)
 
+  lines = drawing("Grid", letter_grid(survey.board))
+  if survey.has_faults() { lines } else { lines + drawing("Blank grid", blank_grid(survey)) }
+}
+
+fn letter_grid(laid: Board) -> List<List<Text>> {
+  claim board.ends_at(laid.puzzle, result.size, laid.columns)
+  claim every row in result { row.size == laid.columns }
+  claim every square: Square {
+    if 1 <= square.row <= result.size and 1 <= square.column <= laid.columns {
+      is_drawn_as(result[square.row - 1][square.column - 1], laid.puzzle, square)
+    }
+  }
+
+  by_rows(laid, square => symbol(laid.at(square)))
+}
+
+fn blank_grid(survey: Survey) -> List<List<Text>> {
   // The numbers count up from 1, so the highest is how many there are.
   width = "{survey.numbers.size}".size
-  drawing(survey.board, square => blank_square(survey, square, width))
+  by_rows(survey.board, square => blank_square(survey, square, width))
 }
 
 fn blank_square(survey: Survey, square: Square, width: Size) -> Text {
@@ -43,19 +68,30 @@ fn blank_square(survey: Survey, square: Square, width: Size) -> Text {
   if survey.board.is_white(square) { "_".repeat(width) } else { "#".repeat(width) }
 }
 
-fn drawing(laid: Board, show: fn(Square) -> Text) -> List<Text> {
+fn symbol(content: Content) -> Text {
+  match content {
+    :black => "#"
+    :letter(letter) => "{letter}"
+    :clash => "?"
+  }
+}
+
+fn by_rows(laid: Board, show: fn(Square) -> Text) -> List<List<Text>> {
   List.filled_by(laid.rows, above => {
-    row_line(List.filled_by(laid.columns, at => show(Square { row: above + 1, column: at + 1 })))
+    List.filled_by(laid.columns, at => show(Square { row: above + 1, column: at + 1 }))
   })
 }
 
 // The right-to-left marks keep column 1 on the right of her screen.
-fn row_line(squares: [Text]) -> Text { "\u{200f}{squares.join(" ")}\u{200f}" }
+fn drawing(title: Str, rows: [List<Text>]) -> List<Text> {
+  titled(title, rows.map(row => "\u{200f}{row.join(" ")}\u{200f}"))
+}
 
-fn symbol(content: Content) -> Char {
-  match content {
-    :black => '#'
-    :letter(letter) => letter
-    :clash => '?'
+// What she should see in a square. It's worked out from the entries, and not from the board.
+spec fn is_drawn_as(shown: Text, puzzle: [Counted], square: Square) -> Bool {
+  if board.has_clash(puzzle, square) { return shown == "?" }
+  if not board.is_filled(puzzle, square) { return shown == "#" }
+  every counted in puzzle {
+    if recheck.letter_in(counted.entry, square) is some(letter) { shown == "{letter}" }
   }
 }
