@@ -82,10 +82,16 @@ pub fn Board.at(self, square: Square) -> Content {
   @white.get(square) else :black
 }
 
-pub fn Board.is_white(self, square: Square) -> Bool { @at(square) != :black }
+pub fn Board.is_white(self, square: Square) -> Bool {
+  claim result == is_filled(@puzzle, square)
+
+  @at(square) != :black
+}
 
 // They're in reading order.
 pub fn Board.white_squares(self) -> List<Square> {
+  claim every square: Square { result.has(square) == is_filled(@puzzle, square) }
+
   @white.keys().sorted_by(square => (square.row, square.column))
 }
 
