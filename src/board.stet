@@ -17,6 +17,7 @@ pub type Board {
 }
   claim every square: Square { holds(@puzzle, square, @white.get(square) else :black) }
   claim every square: Square { @white.has(square) == is_filled(@puzzle, square) }
+  claim every counted in @puzzle { counted.entry.answer.squares.size > 0 }
   claim ends_at(@puzzle, @rows, @columns) and @rows <= max_side and @columns <= max_side
 
 pub data TooBig { clue: Clue }
@@ -88,9 +89,11 @@ pub fn Board.is_white(self, square: Square) -> Bool {
   @at(square) != :black
 }
 
-// They're in reading order.
 pub fn Board.white_squares(self) -> List<Square> {
   claim every square: Square { result.has(square) == is_filled(@puzzle, square) }
+  claim every at, square in result {
+    every earlier in 0..at { grid.is_before(result[earlier], square) }
+  }
 
   @white.keys().sorted_by(square => (square.row, square.column))
 }

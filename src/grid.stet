@@ -98,3 +98,8 @@ pub spec fn held(answer: Placed, square: Square) -> Char? {
   (along, aside) = if answer.direction == :across { (leftward, below) } else { (below, leftward) }
   if aside == 0 and 0 <= along < answer.contents.size { answer.contents[along] } else { none }
 }
+
+// Reading order is row by row from the top, each from column 1.
+pub spec fn is_before(a: Square, b: Square) -> Bool {
+  a.row < b.row or (a.row == b.row and a.column < b.column)
+}

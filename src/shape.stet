@@ -3,7 +3,7 @@ import graph
 import ./board { Board }
 import ./grid { Direction, Square }
 import ./puzzles { Clue, Entry }
-import ./recheck { Findings }
+import ./recheck { Counted, Findings }
 import ./runs { Run }
 
 pub data Shortfall { clue: Clue, length: Int, run_length: Int }
@@ -19,10 +19,23 @@ pub type Survey {
   pub readonly wrong_numbers: List<WrongNumber>,
   pub readonly numbers: Map<Square, Int>,  // of the squares where answers start
 }
+  claim @found.puzzle == @board.puzzle
+  claim every short: Shortfall { @shortfalls.has(short) == is_shortfall(@board.puzzle, short) }
+  claim every run: Run { @unclued_runs.has(run) == has_no_clue(@board.puzzle, run) }
+  claim is_numbering(@board.puzzle, @numbers)
+  claim if @shortfalls.is_empty() and @unclued_runs.is_empty() and @cut_off.is_empty() {
+    every wrong: WrongNumber {
+      @wrong_numbers.has(wrong) == is_wrong(@board.puzzle, @numbers, wrong)
+    }
+  } else {
+    @wrong_numbers.is_empty()
+  }
 
 pub fn survey(take laid: Board) -> Survey {
+  claim result.board.puzzle == (old laid).puzzle
+
   found = recheck.compare(laid.puzzle)
-  shortfalls = laid.puzzle.filter_map(counted => shortfall(laid, counted.entry))
+  shortfalls = short_answers(laid)
   unclued_runs = runs_with_no_clue(laid)
   cut_off = outside_main_piece(laid)
   numbers = number_squares(laid)
@@ -42,16 +55,36 @@ pub fn Survey.has_faults(self) -> Bool {
 }
 
 fn run_of(laid: Board, entry: Entry) -> Run {
-  runs.through(laid, entry.start(), entry.clue.direction)
+  require laid.is_white(entry.start())
+  claim every run: Run {
+    (runs.is_run(laid.puzzle, run) and lies_in(entry, run)) == (run == result)
+  }
+
+  found = runs.through(laid, entry.start(), entry.clue.direction)
+  prove every run: Run {
+    if runs.is_run(laid.puzzle, run) and lies_in(entry, run) { run == found }
+  } by {
+    runs.runs_never_overlap(laid, run, found, entry.start())
+  }
+
+  found
 }
 
-fn shortfall(laid: Board, entry: Entry) -> Shortfall? {
-  length = entry.answer.squares.size
-  run_length = run_of(laid, entry).length
-  if run_length > length { Shortfall { clue: entry.clue, length, run_length } } else { none }
+fn short_answers(laid: Board) -> List<Shortfall> {
+  claim every short: Shortfall { result.has(short) == is_shortfall(laid.puzzle, short) }
+
+  laid.puzzle
+    .map(counted => Shortfall {
+      clue: counted.entry.clue,
+      length: counted.entry.answer.squares.size,
+      run_length: run_of(laid, counted.entry).length,
+    })
+    .filter(short => short.length < short.run_length)
 }
 
 fn runs_with_no_clue(laid: Board) -> List<Run> {
+  claim every run: Run { result.has(run) == has_no_clue(laid.puzzle, run) }
+
   clued = Set.of(laid.puzzle.map(counted => run_of(laid, counted.entry)))
   runs.all_in(laid).filter(run => run.length >= 2 and not clued.has(run))
 }
@@ -85,9 +118,18 @@ fn white_neighbors(laid: Board, square: Square) -> List<Square> {
 
 // Numbers the squares where answers start, from 1 in reading order.
 fn number_squares(laid: Board) -> Map<Square, Int> {
+  claim is_numbering(laid.puzzle, result)
+
   starts = Set.of(laid.puzzle.map(counted => counted.entry.start()))
   var numbers = Map<Square, Int>()
-  for square in laid.white_squares() {
+  white = laid.white_squares()
+  for at, square in white {
+    invariant every other: Square {
+      numbers.has(other) == (starts.has(other) and white[..at].has(other))
+    }
+
+    invariant counts_up(numbers)
+
     if starts.has(square) { numbers[square] = numbers.size + 1 }
   }
 
@@ -95,10 +137,57 @@ fn number_squares(laid: Board) -> Map<Square, Int> {
 }
 
 fn misnumbered(laid: Board, numbers: Map<Square, Int>) -> List<WrongNumber> {
+  require every counted in laid.puzzle { numbers.has(counted.entry.start()) }
+  claim every wrong: WrongNumber { result.has(wrong) == is_wrong(laid.puzzle, numbers, wrong) }
+
   laid.puzzle
     .map(counted => WrongNumber {
       clue: counted.entry.clue,
       right_number: numbers[counted.entry.start()],
     })
     .filter(listed => listed.clue.number != listed.right_number)
+}
+
+// An answer that starts in a run of its own direction is all in it, since its squares are white.
+spec fn lies_in(entry: Entry, run: Run) -> Bool {
+  entry.clue.direction == run.direction and runs.has(run, entry.start())
+}
+
+spec fn is_shortfall(puzzle: [Counted], short: Shortfall) -> Bool {
+  short.length < short.run_length and any counted in puzzle {
+    counted.entry.clue == short.clue
+      and counted.entry.answer.squares.size == short.length
+      and any run: Run {
+        runs.is_run(puzzle, run) and lies_in(counted.entry, run) and run.length == short.run_length
+      }
+  }
+}
+
+spec fn has_no_clue(puzzle: [Counted], run: Run) -> Bool {
+  runs.is_run(puzzle, run)
+    and run.length >= 2
+    and not any counted in puzzle { lies_in(counted.entry, run) }
+}
+
+spec fn is_numbering(puzzle: [Counted], numbers: Map<Square, Int>) -> Bool {
+  counts_up(numbers) and every square: Square {
+    numbers.has(square) == any counted in puzzle {
+      counted.entry.row == square.row and counted.entry.column == square.column
+    }
+  }
+}
+
+// The numbers rise in reading order, and there's no room among them for a gap.
+spec fn counts_up(numbers: Map<Square, Int>) -> Bool {
+  every square, number in numbers {
+    1 <= number <= numbers.size and every later, higher in numbers {
+      if grid.is_before(square, later) { number < higher }
+    }
+  }
+}
+
+spec fn is_wrong(puzzle: [Counted], numbers: Map<Square, Int>, wrong: WrongNumber) -> Bool {
+  wrong.clue.number != wrong.right_number and any counted in puzzle {
+    counted.entry.clue == wrong.clue and numbers.get(counted.entry.start()) == wrong.right_number
+  }
 }
