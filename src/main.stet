@@ -97,6 +97,8 @@ fn read_puzzle(file: cli.File, rules: House) -> List<Counted> {
     }
   }
 
+  claim if succeeds { shape.has_distinct_clues(result) }
+
   text = read_text(file)
   entries = puzzles.parse(text, rules) catch e { fail BadInput { message: "{file}: {e}" } }
   puzzle = entries.map(entry => Counted { entry, old_count: OldHelper.count(entry.typed) })
@@ -139,12 +141,44 @@ fn check_all(files: [cli.File], rules: House) -> u8 {
 }
 
 fn read_board(file: cli.File, rules: House) -> Board {
+  claim if succeeds {
+    any read_puzzle(from, used) returned puzzle {
+      from == file and used == rules and result.puzzle == puzzle
+    }
+  }
+
+  claim if succeeds { shape.has_distinct_clues(result.puzzle) }
+
   puzzle = read_puzzle(file, rules)
   board.lay_out(puzzle) catch e { fail BadInput { message: "{file}: {e}" } }
 }
 
 // A puzzle that's refused doesn't stop the others from being drawn.
 fn draw_all(files: [cli.File], rules: House) -> u8 {
+  // Each puzzle is read in turn, and its report is printed.
+  claim if succeeds { read_board.calls.size == files.size }
+  claim before read_board(file, used) { file == files[read_board.calls.size] and used == rules }
+  claim if succeeds {
+    after read_board returned laid {
+      any report.with_grid(_, survey) returned lines {
+        survey.board.puzzle == laid.puzzle and print_lines(lines) returned _
+      }
+    }
+  }
+
+  // The exit codes are README.md's, and don't come from Outcome.
+  claim if succeeds {
+    is_all_sound = every shape.survey returned survey { not survey.has_faults() }
+    result == if read_board failed _ { 2 } else if is_all_sound { 0 } else { 1 }
+  }
+
+  // No puzzle passes that `check` would fail, or that has a run which isn't exactly one answer.
+  claim if succeeds and result == 0 {
+    every read_board returned laid {
+      recheck.is_sound(laid.puzzle) and shape.is_one_answer_per_run(laid.puzzle)
+    }
+  }
+
   var exit_code = Outcome.clean.exit_code
   for file in files {
     laid = read_board(file, rules) catch e {

@@ -56,6 +56,7 @@ pub Error is Shown {
 
 pub fn parse(file: Str, rules: House) -> List<Entry> {
   claim if succeeds { is_read_from(result, file, rules) }
+  claim if succeeds { result.all_distinct(entry => entry.clue) }
 
   var entries = List<Entry>(), clues = Set<Clue>()
   for line in lines.with_content(file) {

@@ -47,6 +47,12 @@ pub fn survey(take laid: Board) -> Survey {
 }
 
 pub fn Survey.has_faults(self) -> Bool {
+  claim result == not (recheck.is_sound(@board.puzzle) and has_good_shape(self))
+
+  // A solver never meets a run with no clue, with two clues, or with squares left over.
+  claim if not result and has_distinct_clues(@board.puzzle) { is_one_answer_per_run(@board.puzzle) }
+
+  proof good_shape_has_one_answer_per_run(self)
   @found.has_faults()
     or not @shortfalls.is_empty()
     or not @unclued_runs.is_empty()
@@ -148,6 +154,36 @@ fn misnumbered(laid: Board, numbers: Map<Square, Int>) -> List<WrongNumber> {
     .filter(listed => listed.clue.number != listed.right_number)
 }
 
+spec fn has_good_shape(survey: Survey) -> Bool {
+  puzzle = survey.board.puzzle
+  (every short: Shortfall { not is_shortfall(puzzle, short) })
+    and (every run: Run { not has_no_clue(puzzle, run) })
+    and survey.cut_off.is_empty()
+    and every wrong: WrongNumber { not is_wrong(puzzle, survey.numbers, wrong) }
+}
+
+pub spec fn has_distinct_clues(puzzle: [Counted]) -> Bool {
+  puzzle.all_distinct(counted => counted.entry.clue)
+}
+
+// In each run of two or more squares there lies just one answer, and it fills the whole run.
+pub spec fn is_one_answer_per_run(puzzle: [Counted]) -> Bool {
+  every run: Run {
+    if runs.is_run(puzzle, run) and run.length >= 2 {
+      any at in 0..puzzle.size {
+        is_whole_run(puzzle[at].entry, run)
+          and every other in 0..puzzle.size { lies_in(puzzle[other].entry, run) == (other == at) }
+      }
+    }
+  }
+}
+
+spec fn is_whole_run(entry: Entry, run: Run) -> Bool {
+  entry.row == run.start.row
+    and entry.column == run.start.column
+    and entry.answer.squares.size == run.length
+}
+
 // An answer that starts in a run of its own direction is all in it, since its squares are white.
 spec fn lies_in(entry: Entry, run: Run) -> Bool {
   entry.clue.direction == run.direction and runs.has(run, entry.start())
@@ -190,4 +226,54 @@ spec fn is_wrong(puzzle: [Counted], numbers: Map<Square, Int>, wrong: WrongNumbe
   wrong.clue.number != wrong.right_number and any counted in puzzle {
     counted.entry.clue == wrong.clue and numbers.get(counted.entry.start()) == wrong.right_number
   }
+}
+
+proof fn good_shape_has_one_answer_per_run(survey: Survey) {
+  claim if has_good_shape(survey) and has_distinct_clues(survey.board.puzzle) {
+    is_one_answer_per_run(survey.board.puzzle)
+  }
+
+  puzzle = survey.board.puzzle
+  if has_good_shape(survey) and has_distinct_clues(puzzle) {
+    // Any answer that lies in a run fills it,
+    prove every run: Run {
+      every at in 0..puzzle.size {
+        if runs.is_run(puzzle, run) and lies_in(puzzle[at].entry, run) {
+          is_whole_run(puzzle[at].entry, run)
+        }
+      }
+    } by {
+      no_shortfall_means_whole_run(survey.board, at, run)
+    }
+
+    // and two that start together would have the same number, so their directions differ.
+    prove every at in 0..puzzle.size {
+      survey.numbers.get(puzzle[at].entry.start()) == puzzle[at].entry.clue.number
+    } by {
+      entry = puzzle[at].entry
+      prove not is_wrong(puzzle, survey.numbers, WrongNumber {
+        clue: entry.clue,
+        right_number: survey.numbers[entry.start()],
+      })
+    }
+  }
+}
+
+proof fn no_shortfall_means_whole_run(laid: Board, at: Size, run: Run) {
+  require at < laid.puzzle.size
+  require runs.is_run(laid.puzzle, run) and lies_in(laid.puzzle[at].entry, run)
+  require every short: Shortfall { not is_shortfall(laid.puzzle, short) }
+  claim is_whole_run(laid.puzzle[at].entry, run)
+
+  // The answer is at least as long as the run,
+  entry = laid.puzzle[at].entry
+  length = entry.answer.squares.size
+  prove not is_shortfall(laid.puzzle, Shortfall {
+    clue: entry.clue,
+    length,
+    run_length: run.length,
+  })
+
+  // and it can't reach the black square after it.
+  prove recheck.letter_in(entry, run.start.moved(run.direction, run.length)) is none
 }
