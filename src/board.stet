@@ -38,7 +38,6 @@ pub fn lay_out(take puzzle: List<Counted>) -> Board {
   var rows = 0, columns = 0, white = Map<Square, Content>()
   for at, counted in puzzle {
     invariant every square: Square { holds(puzzle[..at], square, white.get(square) else :black) }
-    invariant every square: Square { white.has(square) == is_filled(puzzle[..at], square) }
     invariant ends_at(puzzle[..at], rows, columns) and rows <= max_side and columns <= max_side
 
     entry = counted.entry
@@ -144,11 +143,8 @@ proof fn one_more_answer(puzzle: [Counted], square: Square, before: Content?) {
     overlaid(before, recheck.letter_in(puzzle[puzzle.size - 1].entry, square)) else :black,
   )
 
+  // If the last answer differs from an earlier one here, those two clash.
   second = puzzle.size - 1
-  prove every clash: Clash {
-    if recheck.is_real_clash(puzzle[..second], clash) { recheck.is_real_clash(puzzle, clash) }
-  }
-
   prove every first in 0..second {
     if recheck.letter_in(puzzle[first].entry, square) is some(one)
         and recheck.letter_in(puzzle[second].entry, square) is some(other)

@@ -93,13 +93,14 @@ pub proof fn runs_never_overlap(laid: Board, a: Run, b: Run, square: Square) {
   require a.direction == b.direction and has(a, square) and has(b, square)
   claim a == b
 
+  // A run is too short for the steps below to overflow.
+  prove not has(a, a.start.moved(a.direction, 100))
+
   // Neither has the black square before the other,
   prove not has(a, b.start.moved(b.direction, -1))
   prove not has(b, a.start.moved(a.direction, -1))
 
   // or the one after it.
-  prove if a.length <= 100 { not has(b, a.start.moved(a.direction, a.length)) }
-  prove if b.length <= 100 { not has(a, b.start.moved(b.direction, b.length)) }
-  prove not has(a, a.start.moved(a.direction, 100))
-  prove not has(b, b.start.moved(b.direction, 100))
+  prove not has(b, a.start.moved(a.direction, a.length))
+  prove not has(a, b.start.moved(b.direction, b.length))
 }
