@@ -1,5 +1,5 @@
 # Hebrew Answers Into Squares
-`squares` converts Hebrew crossword answers to the squares that they fill. It also rechecks the length hints and crossings of saved puzzles, and compares them with the columnist's old Python helper, legacy/letter_count.py.
+`squares` converts Hebrew crossword answers to the squares that they fill. It also rechecks the length hints and crossings of saved puzzles, and compares them with the columnist's old Python helper, legacy/letter_count.py. And it checks a puzzle's shape, and draws its grid for the paper.
 
 ## Running it
 Build it with `stet build`, which needs Python 3.11 or later and a C compiler. That writes tmp/main, which needs the folder tmp/main.foreign beside it.
@@ -24,7 +24,33 @@ Build it with `stet build`, which needs Python 3.11 or later and a C compiler. T
       Spellings substituted:
         1 down: שלחנ is filled as שולחנ
 
-Both commands take several arguments, and never change a file. The exit code is 0 if all is well, 1 for a wrong hint or a real clash, 2 for input that's refused, and 3 if output was lost. The old helper's false alarms don't fail a puzzle. The shape of the grid isn't checked, so a sound puzzle may still have answers that touch, or one that crosses nothing.
+    $ tmp/main grid samples/sound.txt
+    samples/sound.txt is sound: 4 answers checked
+      False clashes, which only the old helper sees:
+        row 1, column 4: 1 across has ם but 2 down has מ
+      Grid:
+        ‏ש ל ו מ‏
+        ‏מ # # י‏
+        ‏ש מ י מ‏
+      Blank grid:
+        ‏1 _ _ 2‏
+        ‏_ # # _‏
+        ‏3 _ _ _‏
+
+Each command takes several arguments, and never changes a file. The exit code is 0 if all is well, 1 for a wrong hint, a real clash or, under `grid`, a shape fault, 2 for input that's refused, and 3 if output was lost. The old helper's false alarms don't fail a puzzle. `check` doesn't look at the shape, so a puzzle that it calls sound may still have answers that touch, or one that crosses nothing.
+
+## The grid
+`grid` does all that `check` does, and adds the shape faults and the drawings to each report.
+
+The grid goes from row 1 and column 1 to the last row and column that an answer fills, after house spellings. **Black rows or columns past the last answer aren't drawn.** A puzzle that fills a square past row or column 100 is refused as too big to draw.
+
+Squares that an answer fills are white. A *run* is an unbroken line of them, across or down, with a black square or the edge at each end. The shape faults are:
+1. **Answers that fall short of their run,** in their own direction.
+2. **Runs with no clue,** which have two or more squares and no answer of their direction.
+3. **Answers cut off from the rest.** White squares that share a side are in one piece. The main piece has the most squares, and a tie goes to the one that starts first in reading order, which is row by row from the top, each from column 1.
+4. **Wrong clue numbers.** The squares where answers start are numbered from 1 in reading order. These are only listed once the other three are mended, since that shifts the numbers.
+
+`Grid:` shows each square's letter, `#` if it's black, or `?` if it has a real clash. Only a sound puzzle also gets `Blank grid:`, with its clue numbers, and `_` in the other white squares. Each row is between two invisible right-to-left marks, which keep column 1 on the right.
 
 ## The rules
 - Each letter fills one square, and a final letter is filled as its ordinary form. A ligature fills two.
@@ -59,13 +85,21 @@ Of a puzzle that `check` accepts, whatever Python returns:
 - The puzzle is called sound just when every hint is right and there's no real clash.
 - Each section of the report has a line for everything that belongs there, and for nothing else. So every wrong hint, real clash and substitution is listed, and no real clash is listed as false.
 
+Of a puzzle that `grid` draws, whatever Python returns:
+- It's too big to draw just when it fills a square past row or column 100. Otherwise the grid ends at the last row and column that are filled.
+- The drawing has `?` just at the real clashes, each answer's own letters in the rest of its squares, and `#` in every other square. Joining those squares into lines is only tested.
+- It's called sound only if `check` calls it sound, and every run of two or more squares is exactly one answer.
+- The answers that are found to fall short, and the runs that are found to have no clue, are just those that the rules say. So are the wrong clue numbers, which are held back just when another shape fault is found.
+- It's called sound just when `check` calls it sound and no shape fault is found. Finding the answers that are cut off is only tested.
+- Its report has all of `check`'s sections, and has no blank grid if it needs mending.
+
 Of the commands, unless output is lost:
 - Each argument is taken in turn, and its whole report is printed if it's accepted.
-- Checking the puzzles gives code 2 if one is refused, or else 0 if all are sound, or else 1.
+- Checking or drawing the puzzles gives code 2 if one is refused, or else 0 if all are sound, or else 1.
 
 ## Where the proofs stop
 - They take the character tables as given, apart from the 27 ordinary and final letters. The rule about the letters that she typed at a crossing is proved for those 27, and not for ligatures or already pointed characters.
-- They say that a finding gets its line, but not what that line says, nor in what order or how often `check` lists it. Nor do they say that the squares and lengths that `convert` prints are those that it worked out.
+- They say that a finding of `check` gets its line, but not what that line says, nor in what order or how often `check` lists it. Nor do they say that the squares and lengths that `convert` prints are those that it worked out.
 - They hold for any house, and don't say that it's the one in her house file.
 - They start from a file's lines, and don't say that a well-formed puzzle is accepted.
 - They're about runs that end, and don't rule out a crash, as when the old helper raises an exception.
@@ -76,5 +110,6 @@ Of the commands, unless output is lost:
 - Splitting a file into lines, which puzzles are refused and why, and the old helper and what it's given.
 - That a hint is accepted with any mix of commas and hyphens, and which message a bad one gets.
 - Reading the house file, which is compared with a model on generated files.
-- The wording and order of the reports. The whole output of `check` is compared with a separate model's on generated puzzles.
+- Which answers are cut off from the rest, that each shape fault gets its line, and what the blank grid shows.
+- The wording and order of the reports. The whole output of `check`, and all that `grid` adds to it, are compared with separate models' on generated puzzles.
 - The command line, passing the house to a command and its code to the shell, `convert`'s exit code, and code 3.

@@ -36,3 +36,7 @@ diff "$samples/report.txt" out
 
 expect_exit 2 "$PROGRAM" check missing
 expect_text err 'no such file or folder'
+
+cp "$samples/sound.txt" .
+expect_exit 0 "$PROGRAM" grid sound.txt
+expect_text out '1 _ _ 2'
