@@ -85,7 +85,7 @@ Of a puzzle that `check` accepts, whatever Python returns:
 - The puzzle is called sound just when every hint is right and there's no real clash.
 - Each section of the report has a line for everything that belongs there, and for nothing else. So every wrong hint, real clash and substitution is listed, and no real clash is listed as false.
 
-Of a puzzle that `grid` draws, whatever Python returns:
+Of `grid`, on a puzzle that `check` accepts, whatever Python returns:
 - It's too big to draw just when it fills a square past row or column 100. Otherwise the grid ends at the last row and column that are filled.
 - The drawing has `?` just at the real clashes, each answer's own letters in the rest of its squares, and `#` in every other square. Joining those squares into lines is only tested.
 - It's called sound only if `check` calls it sound, and every run of two or more squares is exactly one answer.
