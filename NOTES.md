@@ -1,18 +1,20 @@
 # Notes
 
 ## Open questions
-None.
+- **May `--brief` leave out the spellings that were substituted?** Its ticket gives a sound puzzle just its first line, and any other just the sections that make it need mending. But SPEC.md says that spellings are never substituted without being listed (rule 4), and the ticket doesn't mention them. So for now a brief report keeps `Spellings substituted:`, in its usual place, even for a sound puzzle. A puzzle in which no house spelling is used gets just what the ticket says.
 
 ## Rules that must always hold
 1. Adding vowel points never changes my answer's squares.
 2. A final letter matches its ordinary form at a crossing.
 3. The word lengths add up to the squares filled, in reading order, whether my house splits or joins at hyphens.
-4. An alternative spelling is never substituted without being listed, also inside a joined phrase.
+4. An alternative spelling is never substituted without being listed, also inside a joined phrase, and also under `--brief`.
 5. No letter of my answer is lost or made up. A character that the rules don't know is refused, not skipped.
 6. Every wrong hint and every real clash is listed, whatever the old helper says, and a real clash is never called false.
 7. Whether my house splits or joins at hyphens never changes an answer's squares, or the spellings that are listed for it.
 8. The drawing shows each answer's own letters in its own squares, with `?` just at the real clashes, and every other square is black.
 9. `grid` calls a puzzle sound only if `check` does, and every run of two or more squares is exactly one answer.
+10. `--brief` never changes whether a puzzle is called sound, or the exit code.
+11. Every wrong hint, real clash and shape fault in the full report is in the brief one too, in the same words.
 
 ## Other rules
 - A house spelling matches a whole word by its squares alone. So it applies whatever the points or abbreviation marks, and not to the word with a prefix. It doesn't tell an abbreviation from a word, so a rule for ת״א also respells תא. No spelling is built in.
