@@ -26,7 +26,7 @@
 - An answer is laid out at its own length, not its hint's. One that runs into another in the same direction clashes wherever their letters differ.
 - In both kinds of file, any of Unicode's line breaks ends a line, including a CR by itself.
 - A puzzle is refused at its first bad line, or if it's empty or repeats a clue's number and direction. The other puzzles are still checked, but a bad house file stops everything.
-- A run has at most one house file, and a second `--house` is refused.
+- A run has at most one house file, and a second `--house` is refused. A second `--brief` changes nothing.
 - A hint whose lengths are in reverse order is wrong, and is marked as reversed.
 - A hint's commas and hyphens may be mixed, and have spaces around them. A hint of any other form, such as `(3-)` or `(3 3)`, is refused for its form, and a length that's all digits but out of range for its range. If it has both troubles, the first decides.
 - A puzzle's numbers run from 1 to 1,000,000,000.

@@ -1,10 +1,11 @@
 // Words what `grid` adds to a puzzle's report.
 part of report
 
-pub fn with_grid(name: Str, survey: Survey) -> List<Text> {
+pub fn with_grid(name: Str, survey: Survey, detail: Detail) -> List<Text> {
   // After the verdict comes the rest of check's report, and then what `grid` adds.
   claim result.size > 0
-    and result[1..] == findings(name, survey.found)[1..] + shape_sections(survey) + drawings(survey)
+    and result[1..]
+      == findings(name, survey.found, detail)[1..] + shape_sections(survey) + drawings(survey)
   claim if survey.has_faults() {
     result[0].starts_with("{visible(name)} needs mending:")
   } else {
@@ -12,7 +13,7 @@ pub fn with_grid(name: Str, survey: Survey) -> List<Text> {
   }
 
   [verdict_line(name, survey.has_faults(), survey.board.puzzle.size)]
-    + Topic.all.flat_map(topic => section(topic, survey.found))
+    + topics(detail).flat_map(topic => section(topic, survey.found))
     + shape_sections(survey)
     + drawings(survey)
 }

@@ -1,6 +1,6 @@
-// squares [--house FILE] convert ANSWER...
-// squares [--house FILE] check PUZZLE...
-// squares [--house FILE] grid PUZZLE...
+// squares [--house FILE] [--brief] convert ANSWER...
+// squares [--house FILE] [--brief] check PUZZLE...
+// squares [--house FILE] [--brief] grid PUZZLE...
 import cli
 import io
 import system
@@ -10,12 +10,13 @@ import ./house { House }
 import ./old_helper { OldHelper }
 import ./puzzles
 import ./recheck { Counted }
-import ./report
+import ./report { Detail }
 import ./shape
 
 // Converts Hebrew crossword answers to squares, and rechecks saved puzzles.
 data Options {
   house: cli.File?,  // the house conventions for hyphens and spellings
+  brief: Bool,       // leave the old helper's false alarms out of each puzzle's report
   command: Command,
 }
 
@@ -107,14 +108,14 @@ fn read_puzzle(file: cli.File, rules: House) -> List<Counted> {
 }
 
 // A puzzle that's refused doesn't stop the others from being checked.
-fn check_all(files: [cli.File], rules: House) -> u8 {
+fn check_all(files: [cli.File], rules: House, detail: Detail) -> u8 {
   // Each puzzle is read in turn, and its report is printed.
   claim if succeeds { read_puzzle.calls.size == files.size }
   claim before read_puzzle(file, used) { file == files[read_puzzle.calls.size] and used == rules }
   claim if succeeds {
     after read_puzzle returned puzzle {
-      any report.findings(_, found) returned lines {
-        found.puzzle == puzzle and print_lines(lines) returned _
+      any report.findings(_, found, used) returned lines {
+        found.puzzle == puzzle and used == detail and print_lines(lines) returned _
       }
     }
   }
@@ -133,7 +134,7 @@ fn check_all(files: [cli.File], rules: House) -> u8 {
     }
 
     found = recheck.compare(puzzle)
-    print_lines(report.findings("{file}", found))
+    print_lines(report.findings("{file}", found, detail))
     if found.has_faults() { exit_code = max(exit_code, Outcome.faults.exit_code) }
   }
 
@@ -154,14 +155,14 @@ fn read_board(file: cli.File, rules: House) -> Board {
 }
 
 // A puzzle that's refused doesn't stop the others from being drawn.
-fn draw_all(files: [cli.File], rules: House) -> u8 {
+fn draw_all(files: [cli.File], rules: House, detail: Detail) -> u8 {
   // Each puzzle is read in turn, and its report is printed.
   claim if succeeds { read_board.calls.size == files.size }
   claim before read_board(file, used) { file == files[read_board.calls.size] and used == rules }
   claim if succeeds {
     after read_board returned laid {
-      any report.with_grid(_, survey) returned lines {
-        survey.board.puzzle == laid.puzzle and print_lines(lines) returned _
+      any report.with_grid(_, survey, used) returned lines {
+        survey.board.puzzle == laid.puzzle and used == detail and print_lines(lines) returned _
       }
     }
   }
@@ -187,7 +188,7 @@ fn draw_all(files: [cli.File], rules: House) -> u8 {
     }
 
     survey = shape.survey(laid)
-    print_lines(report.with_grid("{file}", survey))
+    print_lines(report.with_grid("{file}", survey, detail))
     if survey.has_faults() { exit_code = max(exit_code, Outcome.faults.exit_code) }
   }
 
@@ -200,10 +201,11 @@ fn run(options: Options) -> u8 {
     rules = read_house(file) catch e { return complain(:bad_input, e.message) }
   }
 
+  detail: Detail = if options.brief { :brief } else { :full }
   match options.command {
     :convert(texts) => convert_all(texts, rules)
-    :check(files) => check_all(files, rules)
-    :grid(files) => draw_all(files, rules)
+    :check(files) => check_all(files, rules, detail)
+    :grid(files) => draw_all(files, rules, detail)
   }
 }
 

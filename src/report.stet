@@ -38,9 +38,19 @@ table Topic       | title: Str {
   spellings       | "Spellings substituted"
 }
 
-pub fn findings(name: Str, found: Findings) -> List<Text> {
+pub type Detail = full | brief
+
+// A brief report keeps the spellings. They need no mending, but none may be substituted unlisted.
+fn topics(detail: Detail) -> List<Topic> {
+  match detail {
+    :full => Topic.all
+    :brief => [:wrong_hints, :exposed_clashes, :known_clashes, :spellings]
+  }
+}
+
+pub fn findings(name: Str, found: Findings, detail: Detail) -> List<Text> {
   // The report is the verdict and each section in turn, with nothing else.
-  claim result == [headline(name, found)] + Topic.all.flat_map(topic => section(topic, found))
+  claim result == [headline(name, found)] + topics(detail).flat_map(topic => section(topic, found))
 
   // Whatever the old helper says, she's told of each wrong hint, real clash and substitution.
   claim every counted in found.puzzle {
@@ -61,12 +71,12 @@ pub fn findings(name: Str, found: Findings) -> List<Text> {
     }
   }
 
-  lines = [headline(name, found)] + Topic.all.flat_map(topic => section(topic, found))
-  prove every topic in Topic.all {
+  lines = [headline(name, found)] + topics(detail).flat_map(topic => section(topic, found))
+  prove every topic in topics(detail) {
     every line in section(topic, found) { lines.has(line) }
   }
 
-  prove every topic: Topic {
+  prove every topic in topics(detail) {
     every item: Text {
       if belongs_under(topic, item, found.puzzle) { lines.has(item_line(item)) }
     }

@@ -18,13 +18,14 @@ test "convert lists a spelling each time that it's used, in reading order" {
 test "the faults are worded the same, whatever the old helper says" (
   across: OldCount,
   down: OldCount,
+  detail: Detail,
 ) {
   entries = puzzles.parse("1 across 2 3 (2) ים\n2 down 1 4 (3) אב", House {})
   puzzle = [
     Counted { entry: entries[0], old_count: across },
     Counted { entry: entries[1], old_count: down },
   ]
-  lines = findings("p", recheck.compare(puzzle))
+  lines = findings("p", recheck.compare(puzzle), detail)
   expect lines[..2] == ["p needs mending: 2 answers checked", "  Wrong length hints:"]
   expect lines[2].starts_with("    2 down has (3) but needs (2), and the old helper ")
   expect lines[3] is "  Newly exposed clashes:" | "  Clashes that the old helper also sees:"
