@@ -340,6 +340,8 @@ test "check's whole report matches a simple model" (drafts: model.Drafts, joins:
     write_file("p", expected.puzzle)
     expect run_command("--house house check p")
       == CommandResult { exit_code: expected.exit_code, stdout: expected.report }
+    expect run_command("--house house --brief check p")
+      == CommandResult { exit_code: expected.exit_code, stdout: expected.brief_report }
   })
 }
 
@@ -659,11 +661,12 @@ test "grid's whole report is check's, and then a simple model's" (draft: shape_m
   expected = shape_model.work_out(draft)
   with_tool(() => {
     write_file("p", expected.puzzle)
-    checked = run_command("check p")
+    option = each("", "--brief")
+    checked = run_command("check p {option}")
     (_, some(sections)) = checked.stdout.cut('\n') else panic("check refused it: {checked.stderr}")
     is_sound = checked.exit_code == 0 and expected.faults == ""
     verdict = if is_sound { "is sound" } else { "needs mending" }
-    expect run_command("grid p") == CommandResult {
+    expect run_command("grid p {option}") == CommandResult {
       exit_code: if is_sound { 0 } else { 1 },
       stdout: "p {verdict}: {expected.count} answer{if expected.count > 1 { "s" } else { "" }} checked\n"
         + "{sections}{expected.faults}{expected.grid}"
@@ -847,6 +850,34 @@ test "a brief report still lists each spelling, even if the puzzle is sound" wit
         row("1 _ _ _"),
       ]),
     }
+  })
+}
+
+fn without_false_alarms(full_report: Str) -> Text {
+  var kept = "", is_dropped = false
+  for line in full_report.lines() {
+    if not line.starts_with("    ") {
+      is_dropped = line.starts_with("  False clashes") or line.starts_with("  Right hints")
+    }
+
+    if not is_dropped { kept += "{line}\n" }
+  }
+
+  kept
+}
+
+// The shape's model has no points, final forms or spellings, so this draws the other's puzzles.
+test "--brief takes the false alarms out of grid's report, and changes nothing else" (
+  drafts: model.Drafts,
+  joins: Bool,
+) with scenarios {
+  drafted = model.work_out(drafts, joins)
+  with_tool(() => {
+    write_file("house", drafted.house)
+    write_file("p", drafted.puzzle)
+    full = run_command("--house house grid p")
+    expect run_command("--house house --brief grid p")
+      == CommandResult { exit_code: full.exit_code, stdout: without_false_alarms(full.stdout) }
   })
 }
 

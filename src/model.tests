@@ -31,7 +31,7 @@ pub data Draft {
 type Fragments = List<Fragment> where it.size <= 5
 pub type Drafts = List<Draft> where 1 <= it.size <= 5
 
-pub data Case { house: Text, puzzle: Text, report: Text, exit_code: u8 }
+pub data Case { house: Text, puzzle: Text, report: Text, brief_report: Text, exit_code: u8 }
 
 data Worked { draft: Draft, label: Text, squares: List<Char>, old_kept: List<Char> }
 
@@ -82,15 +82,18 @@ pub fn work_out(drafts: Drafts, joins: Bool) -> Case {
   (exposed, known, imagined) = clash_lists(worked)
   is_sound = wrong == "" and exposed == "" and known == ""
   verdict = if is_sound { "is sound" } else { "needs mending" }
-  report = "p {verdict}: {drafts.size} answer{if drafts.size > 1 { "s" } else { "" }} checked\n"
+  to_mend = "p {verdict}: {drafts.size} answer{if drafts.size > 1 { "s" } else { "" }} checked\n"
     + titled("Wrong length hints", wrong)
     + titled("Newly exposed clashes", exposed)
     + titled("Clashes that the old helper also sees", known)
+  substituted = titled("Spellings substituted", spellings)
+  report = to_mend
     + titled("False clashes, which only the old helper sees", imagined)
     + titled("Right hints that the old helper disputes", alarms)
-    + titled("Spellings substituted", spellings)
+    + substituted
+  brief_report = to_mend + substituted
   house = "hyphens {if joins { "join" } else { "split" }}\nspelling מם = מום\n"
-  Case { house, puzzle, report, exit_code: if is_sound { 0 } else { 1 } }
+  Case { house, puzzle, report, brief_report, exit_code: if is_sound { 0 } else { 1 } }
 }
 
 fn clash_lists(worked: [Worked]) -> (Text, Text, Text) {
