@@ -6,11 +6,15 @@ pub fn with_grid(name: Str, survey: Survey, detail: Detail) -> List<Text> {
   claim result.size > 0
     and result[1..]
       == findings(name, survey.found, detail)[1..] + shape_sections(survey) + drawings(survey)
+  claim result[0] == verdict_line(name, survey.has_faults(), survey.board.puzzle.size)
   claim if survey.has_faults() {
     result[0].starts_with("{visible(name)} needs mending:")
   } else {
     result[0].starts_with("{visible(name)} is sound:")
   }
+
+  // However brief the report, she's told of each shape fault.
+  claim every line in shape_sections(survey) { result.has(line) }
 
   [verdict_line(name, survey.has_faults(), survey.board.puzzle.size)]
     + topics(detail).flat_map(topic => section(topic, survey.found))
@@ -19,6 +23,11 @@ pub fn with_grid(name: Str, survey: Survey, detail: Detail) -> List<Text> {
 }
 
 fn shape_sections(survey: Survey) -> List<Text> {
+  claim every short in survey.shortfalls { result.has(item_line(shortfall(short))) }
+  claim every run in survey.unclued_runs { result.has(item_line(unclued_run(run))) }
+  claim every clue in survey.cut_off { result.has(item_line(clue.label())) }
+  claim every wrong in survey.wrong_numbers { result.has(item_line(wrong_number(wrong))) }
+
   titled("Answers that fall short of their run", survey.shortfalls.map(short => shortfall(short)))
     + titled("Runs with no clue", survey.unclued_runs.map(run => unclued_run(run)))
     + titled("Answers cut off from the rest", survey.cut_off.map(clue => clue.label()))

@@ -42,6 +42,11 @@ pub type Detail = full | brief
 
 // A brief report keeps the spellings. They need no mending, but none may be substituted unlisted.
 fn topics(detail: Detail) -> List<Topic> {
+  claim if detail == :full { result == Topic.all }
+  claim if detail == :brief {
+    result == Topic.all.filter(topic => topic is not :false_clashes | :false_alarms)
+  }
+
   match detail {
     :full => Topic.all
     :brief => [:wrong_hints, :exposed_clashes, :known_clashes, :spellings]
@@ -52,7 +57,14 @@ pub fn findings(name: Str, found: Findings, detail: Detail) -> List<Text> {
   // The report is the verdict and each section in turn, with nothing else.
   claim result == [headline(name, found)] + topics(detail).flat_map(topic => section(topic, found))
 
-  // Whatever the old helper says, she's told of each wrong hint, real clash and substitution.
+  // A sound puzzle's brief report is one line, unless there's a spelling to list.
+  claim if detail == :brief and recheck.is_sound(found.puzzle) {
+    (result.size == 1)
+      == every counted in found.puzzle { counted.entry.answer.respellings.is_empty() }
+  }
+
+  // Whatever the old helper says, and however brief the report, she's told of each wrong hint, real
+  // clash and substitution.
   claim every counted in found.puzzle {
     if counted.entry.hint != counted.entry.answer.lengths {
       result.has(item_line(wrong_hint(counted)))
@@ -224,6 +236,24 @@ fn visible(typed: Str) -> Text {
   }
 
   shown
+}
+
+pub proof fn brief_never_changes_the_verdict(name: Str, found: Findings, survey: Survey) {
+  claim findings(name, found, :brief)[0] == findings(name, found, :full)[0]
+  claim with_grid(name, survey, :brief)[0] == with_grid(name, survey, :full)[0]
+}
+
+// Whatever a brief report lacks is in one of the two sections about the old helper's false alarms.
+pub proof fn brief_drops_only_false_alarms(name: Str, found: Findings) {
+  claim every line in findings(name, found, :full)[1..] {
+    findings(name, found, :brief)[1..].has(line)
+      or section(:false_clashes, found).has(line)
+      or section(:false_alarms, found).has(line)
+  }
+
+  prove findings(name, found, :full)[1..] == topics(:full).flat_map(topic => section(topic, found))
+  prove findings(name, found, :brief)[1..]
+    == topics(:brief).flat_map(topic => section(topic, found))
 }
 
 // Just what each section has to list. It's worked out from the entries, and not from the findings.
