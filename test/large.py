@@ -32,6 +32,8 @@ def expect_sound(names, answers):
     assert verdicts == [f"{name} is sound: {answers:,} answers checked" for name in names], verdicts[:3]
     disputed = sum("the old helper counts 7" in line for line in lines)
     assert disputed == len(names) * answers // 2, disputed
+    brief = subprocess.run([*command, "--brief"], check=True, capture_output=True, encoding="utf-8")
+    assert brief.stdout.splitlines() == verdicts, brief.stdout[:300]
 
 
 weeks = [f"week{week}" for week in range(1040)]

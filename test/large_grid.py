@@ -21,9 +21,12 @@ def expect_report(answers, exit_code, report):
     with open("p", "w", encoding="utf-8") as file:
         for number, direction, row, column, word in answers:
             file.write(f"{number} {direction} {row} {column} ({len(word)}) {word}\n")
-    ran = subprocess.run([os.environ["PROGRAM"], "grid", "p"], capture_output=True, encoding="utf-8")
-    assert ran.returncode == exit_code, (ran.returncode, ran.stderr)
-    assert ran.stdout.splitlines() == report, ran.stdout[:300]
+    # The old helper raises no false alarm on these, so a brief report has just as much.
+    for options in [[], ["--brief"]]:
+        command = [os.environ["PROGRAM"], *options, "grid", "p"]
+        ran = subprocess.run(command, capture_output=True, encoding="utf-8")
+        assert ran.returncode == exit_code, (options, ran.returncode, ran.stderr)
+        assert ran.stdout.splitlines() == report, (options, ran.stdout[:300])
 
 
 def expect_sound(white, width):
