@@ -39,6 +39,22 @@ Build it with `stet build`, which needs Python 3.11 or later and a C compiler. T
 
 Each command takes several arguments, and never changes a file. The exit code is 0 if all is well, 1 for a wrong hint, a real clash or, under `grid`, a shape fault, 2 for input that's refused, and 3 if output was lost. The old helper's false alarms don't fail a puzzle. `check` doesn't look at the shape, so a puzzle that it calls sound may still have answers that touch, or one that crosses nothing.
 
+## A brief report
+With `--brief`, which goes wherever `--house` may, `check` and `grid` leave out the old helper's false alarms, which are the false clashes and the right hints that it disputes.
+
+    $ tmp/main --house samples/house.txt --brief check samples/sound.txt samples/puzzle.txt
+    samples/sound.txt is sound: 4 answers checked
+    samples/puzzle.txt needs mending: 6 answers checked
+      Wrong length hints:
+        4 across has (3,4) but needs (4,3), which is the reverse, and the old helper missed it: נווה צדק
+        1 down has (4) but needs (5), and the old helper missed it: שלחן
+      Newly exposed clashes:
+        row 3, column 1: 3 across has ח but 1 down has ל
+      Spellings substituted:
+        1 down: שלחנ is filled as שולחנ
+
+Each puzzle still gets its first line, what needs mending and, under `grid`, its drawings. **Substituted spellings are still listed,** even for a sound puzzle, since a spelling is never substituted without being listed. The exit code doesn't change, and nor does anything that `convert` prints.
+
 ## The grid
 `grid` does all that `check` does, and adds the shape faults and the drawings to each report.
 
@@ -83,7 +99,7 @@ Of a puzzle that `check` accepts, whatever Python returns:
 - A real clash is a square in which two answers put different letters. Where an across and a down answer cross, and neither is respelled, they clash just if the letters that she typed there differ, taking a final form as its ordinary one.
 - Retyping answers with other points, as characters of their own, or other final forms changes neither the real clashes nor whether the puzzle passes, even with house spellings.
 - The puzzle is called sound just when every hint is right and there's no real clash.
-- Each section of the report has a line for everything that belongs there, and for nothing else. So every wrong hint, real clash and substitution is listed, and no real clash is listed as false.
+- Each section of the full report has a line for everything that belongs there, and for nothing else. So every wrong hint, real clash and substitution is listed, and no real clash is listed as false.
 
 Of `grid`, on a puzzle that `check` accepts, whatever Python returns:
 - It's too big to draw just when it fills a square past row or column 100. Otherwise the grid ends at the last row and column that are filled.
@@ -93,13 +109,18 @@ Of `grid`, on a puzzle that `check` accepts, whatever Python returns:
 - It's called sound just when `check` calls it sound and no shape fault is found. Finding the answers that are cut off is only tested.
 - Its report has all of `check`'s sections, and has no blank grid if it needs mending.
 
+Of `--brief`, on a puzzle that's accepted:
+- The report's first line, which says whether the puzzle is sound, is the same as without it.
+- It leaves out the two sections of false alarms, and nothing else. So every wrong hint, real clash and substitution is still listed in the same words, and so is every shape fault that's found.
+- Under `check`, a sound puzzle's report is one line just when no spelling was substituted.
+
 Of the commands, unless output is lost:
 - Each argument is taken in turn, and its whole report is printed if it's accepted.
-- Checking or drawing the puzzles gives code 2 if one is refused, or else 0 if all are sound, or else 1.
+- Checking or drawing the puzzles gives code 2 if one is refused, or else 0 if all are sound, or else 1, with or without `--brief`.
 
 ## Where the proofs stop
 - They take the character tables as given, apart from the 27 ordinary and final letters. The rule about the letters that she typed at a crossing is proved for those 27, and not for ligatures or already pointed characters.
-- They say that a finding of `check` gets its line, but not what that line says, nor in what order or how often `check` lists it. Nor do they say that the squares and lengths that `convert` prints are those that it worked out.
+- They say that a finding of `check` or `grid` gets its line, but not what that line says, nor in what order or how often it's listed. Nor do they say that the squares and lengths that `convert` prints are those that it worked out.
 - They hold for any house, and don't say that it's the one in her house file.
 - They start from a file's lines, and don't say that a well-formed puzzle is accepted.
 - They're about runs that end, and don't rule out a crash, as when the old helper raises an exception.
@@ -110,6 +131,6 @@ Of the commands, unless output is lost:
 - Splitting a file into lines, which puzzles are refused and why, and the old helper and what it's given.
 - That a hint is accepted with any mix of commas and hyphens, and which message a bad one gets.
 - Reading the house file, which is compared with a model on generated files.
-- Which answers are cut off from the rest, that each shape fault gets its line, and what the blank grid shows.
-- The wording and order of the reports. The whole output of `check`, and all that `grid` adds to it, are compared with separate models' on generated puzzles.
-- The command line, passing the house to a command and its code to the shell, `convert`'s exit code, and code 3.
+- Which answers are cut off from the rest, and what the blank grid shows.
+- The wording and order of the reports. The whole output of `check`, and all that `grid` adds to it, are compared with separate models' on generated puzzles, with and without `--brief`.
+- The command line, passing the house and `--brief` to a command and its code to the shell, `convert`'s exit code, and code 3.
