@@ -70,7 +70,7 @@ Squares that an answer fills are white. A *run* is an unbroken line of them, acr
 
 ## The rules
 - Each letter fills one square, and a final letter is filled as its ordinary form. A ligature fills two.
-- Vowel points, cantillation and invisible direction marks take no square. Nor do the geresh, gershayim, quotes and single periods, so an abbreviation is one word.
+- Vowel points, cantillation and invisible characters (direction marks, joiners, soft hyphens and zero-width spaces) take no square, and don't end a word. The same goes for the geresh, gershayim, quotes and single periods, so an abbreviation is one word.
 - Spaces, `, ; : ! ? …`, two or more periods in a row, the paseq and the sof pasuq end a word. So does a maqaf, a hyphen or a dash. If the house joins at those, words with only hyphens between them share one length in the hint, and nothing else changes.
 - Anything else, such as a digit or a Latin letter, is refused.
 
@@ -87,25 +87,27 @@ The direction is `across` or `down`, or in Hebrew `מאוזן` or `מאונך`. 
 
 ## What's proved
 Of converting an answer:
-- Adding vowel points, as characters of their own, never changes its squares or word lengths, or whether it's accepted.
+- Adding vowel points never changes its squares or word lengths, or whether it's accepted.
 - Changing a final letter to its ordinary form never changes the squares or word lengths either.
 - Whether the house splits or joins at hyphens never changes the squares, or the spellings that are listed.
 - In both houses, the word lengths add up to the squares filled, and both come from the same words, in reading order.
 - The words that are listed as respelled are just those that a house spelling changed, in reading order, also inside a joined phrase. If there are none, the squares are the answer's letters, in order.
 - It's refused just when it has no letters, or has a character that the rules don't know.
 
-Of a puzzle that `check` accepts, whatever Python returns:
+Of a puzzle that `check` accepts, whatever the old helper makes of it:
 - Each line that isn't blank or a comment gives one answer, with that line's clue, place and hint. Its squares follow from its typed text and the house rules, and `as-written` turns off only the spellings.
-- A real clash is a square in which two answers put different letters. Where an across and a down answer cross, and neither is respelled, they clash just if the letters that she typed there differ, taking a final form as its ordinary one.
-- Retyping answers with other points, as characters of their own, or other final forms changes neither the real clashes nor whether the puzzle passes, even with house spellings.
+- The real clashes are just the squares in which two answers put different letters.
+- A final letter matches its ordinary form at a crossing. Unless one of the two answers is respelled, they clash just if the letters that she typed there differ in more than that.
+- Adding or removing points, or swapping final and ordinary forms, changes neither the real clashes nor whether the puzzle is sound, even with house spellings.
 - The puzzle is called sound just when every hint is right and there's no real clash.
-- Each section of the full report has a line for everything that belongs there, and for nothing else. So every wrong hint, real clash and substitution is listed, and no real clash is listed as false.
+- Each section of the full report has a line for everything that belongs there, and for nothing else. So every wrong hint, real clash and substitution is listed, and no real clash is among the false ones.
 
-Of `grid`, on a puzzle that `check` accepts, whatever Python returns:
+Of `grid`, on such a puzzle:
 - It's too big to draw just when it fills a square past row or column 100. Otherwise the grid ends at the last row and column that are filled.
 - The drawing has `?` just at the real clashes, each answer's own letters in the rest of its squares, and `#` in every other square. Joining those squares into lines is only tested.
 - It's called sound only if `check` calls it sound, and every run of two or more squares is exactly one answer.
-- The answers that are found to fall short, and the runs that are found to have no clue, are just those that the rules say. So are the wrong clue numbers, which are held back just when another shape fault is found.
+- It finds just the answers that fall short and the runs that have no clue. If it finds no other shape fault, it finds just the wrong clue numbers, and otherwise it holds them back.
+- Every shape fault that it finds is listed. That no others are listed is only tested.
 - It's called sound just when `check` calls it sound and no shape fault is found. Finding the answers that are cut off is only tested.
 - Its report has all of `check`'s sections, and has no blank grid if it needs mending.
 
@@ -115,15 +117,16 @@ Of `--brief`, on a puzzle that's accepted:
 - Under `check`, a sound puzzle's report is one line just when no spelling was substituted.
 
 Of the commands, unless output is lost:
-- Each argument is taken in turn, and its whole report is printed if it's accepted.
+- Each argument is taken in turn, and its whole report is printed if it's accepted. That a report names the right file, or repeats the right answer, is only tested.
 - Checking or drawing the puzzles gives code 2 if one is refused, or else 0 if all are sound, or else 1, with or without `--brief`.
 
 ## Where the proofs stop
-- They take the character tables as given, apart from the 27 ordinary and final letters. The rule about the letters that she typed at a crossing is proved for those 27, and not for ligatures or already pointed characters.
-- They say that a finding of `check` or `grid` gets its line, but not what that line says, nor in what order or how often it's listed. Nor do they say that the squares and lengths that `convert` prints are those that it worked out.
+- They don't say which characters are points, marks, hyphens or word breaks, or what any letter but the 27 ordinary and final ones stands for.
+- The rules about points and typed letters don't cover a single character that stands for a pointed letter or for two letters.
+- They say that a finding of `check` or `grid` gets its line, but not what that line or its heading says, nor in what order or how often it's listed. Nor do they say that the squares and lengths that `convert` prints are those that it worked out.
 - They hold for any house, and don't say that it's the one in her house file.
 - They start from a file's lines, and don't say that a well-formed puzzle is accepted.
-- They're about runs that end, and don't rule out a crash, as when the old helper raises an exception.
+- They don't rule out a hang or a crash, as when the old helper raises an exception.
 
 ## What's only tested
 - Which characters are letters, points, marks, hyphens or word breaks. Every character in Unicode is tried, against separate lists and Unicode's own tables. The letters that a ligature or an already pointed character stands for are compared with Unicode's, where it gives them.
