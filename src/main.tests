@@ -493,6 +493,91 @@ test "grid lists the answers outside the main piece" with scenarios {
   })
 }
 
+test "an answer of one letter keeps a puzzle from print, though check accepts it" with scenarios {
+  with_tool(() => {
+    write_file("p.txt", lines(["1 across 1 1 (3) בית", "2 down 1 2 (1) י", "3 down 1 3 (3) תות"]))
+    expect run_command("grid p.txt") == CommandResult {
+      exit_code: 1,
+      stdout: lines([
+        "p.txt needs mending: 3 answers checked",
+        "  Answers of one letter:",
+        "    2 down",
+        "  Grid:",
+        row("ב י ת"),
+        row("# # ו"),
+        row("# # ת"),
+      ]),
+    }
+
+    expect run_command("check p.txt")
+      == CommandResult { stdout: "p.txt is sound: 3 answers checked\n" }
+  })
+}
+
+test "answers of one letter are listed in the file's order, even if another section has them"
+    with scenarios {
+  with_tool(() => {
+    write_file("p.txt", lines(["1 across 1 1 (3) בית", "5 across 1 2 (1) י", "2 down 3 1 (1) ה׳"]))
+    expect run_command("--brief grid p.txt") == CommandResult {
+      exit_code: 1,
+      stdout: lines([
+        "p.txt needs mending: 3 answers checked",
+        "  Answers that fall short of their run:",
+        "    5 across fills 1 of 3 squares",
+        "  Answers cut off from the rest:",
+        "    2 down",
+        "  Answers of one letter:",
+        "    5 across",
+        "    2 down",
+        "  Grid:",
+        row("ב י ת"),
+        row("# # #"),
+        row("ה # #"),
+      ]),
+    }
+  })
+}
+
+test "an answer of one letter goes by its squares after house spellings" with scenarios {
+  with_tool(() => {
+    write_file("house.txt", "spelling ה = השם\n")
+    write_file("a.txt", "1 across 1 1 (3) ה׳\n")
+    write_file("b.txt", "7 across 1 1 as-written (1) ה׳\n")
+    expect run_command("--house house.txt --brief grid a.txt b.txt") == CommandResult {
+      exit_code: 1,
+      stdout: lines([
+        "a.txt is sound: 1 answer checked",
+        "  Spellings substituted:",
+        "    1 across: ה is filled as השמ",
+        "  Grid:",
+        row("ה ש מ"),
+        "  Blank grid:",
+        row("1 _ _"),
+        "b.txt needs mending: 1 answer checked",
+        "  Answers of one letter:",
+        "    7 across",
+        "  Grid:",
+        row("ה"),
+      ]),
+    }
+
+    write_file("house.txt", "spelling השם = ה\n")
+    write_file("a.txt", "1 across 1 1 (1) השם\n")
+    expect run_command("--house house.txt --brief grid a.txt") == CommandResult {
+      exit_code: 1,
+      stdout: lines([
+        "a.txt needs mending: 1 answer checked",
+        "  Spellings substituted:",
+        "    1 across: השמ is filled as ה",
+        "  Answers of one letter:",
+        "    1 across",
+        "  Grid:",
+        row("ה"),
+      ]),
+    }
+  })
+}
+
 test "grid lists wrong clue numbers, even beside a wrong hint and a clash" with scenarios {
   with_tool(() => {
     write_file("house.txt", "hyphens join\n")
