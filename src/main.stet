@@ -173,10 +173,12 @@ fn draw_all(files: [cli.File], rules: House, detail: Detail) -> u8 {
     result == if read_board failed _ { 2 } else if is_all_sound { 0 } else { 1 }
   }
 
-  // No puzzle passes that `check` would fail, or that has a run which isn't exactly one answer.
+  // No puzzle passes that `check` would fail, or whose runs and answers don't match one to one.
   claim if succeeds and result == 0 {
     every read_board returned laid {
-      recheck.is_sound(laid.puzzle) and shape.is_one_answer_per_run(laid.puzzle)
+      recheck.is_sound(laid.puzzle)
+        and shape.is_one_answer_per_run(laid.puzzle)
+        and shape.is_one_run_per_answer(laid.puzzle)
     }
   }
 

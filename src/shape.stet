@@ -52,6 +52,9 @@ pub fn Survey.has_faults(self) -> Bool {
   // A solver never meets a run with no clue, with two clues, or with squares left over.
   claim if not result and has_distinct_clues(@board.puzzle) { is_one_answer_per_run(@board.puzzle) }
 
+  // Nor does she meet a clue with no place in the grid.
+  claim if not result { is_one_run_per_answer(@board.puzzle) }
+
   proof good_shape_has_one_answer_per_run(self)
   @found.has_faults()
     or not @shortfalls.is_empty()
@@ -174,6 +177,18 @@ pub spec fn is_one_answer_per_run(puzzle: [Counted]) -> Bool {
         is_whole_run(puzzle[at].entry, run)
           and every other in 0..puzzle.size { lies_in(puzzle[other].entry, run) == (other == at) }
       }
+    }
+  }
+}
+
+// Each answer fills a whole run of two or more squares. Its place and length allow only one.
+pub spec fn is_one_run_per_answer(puzzle: [Counted]) -> Bool {
+  every counted in puzzle {
+    any run: Run {
+      runs.is_run(puzzle, run)
+        and run.length >= 2
+        and lies_in(counted.entry, run)
+        and is_whole_run(counted.entry, run)
     }
   }
 }

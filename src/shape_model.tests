@@ -126,7 +126,7 @@ fn faults_of(answers: [Line], white: [Cell]) -> Text {
     if names.count(other => other == name) > names.count(other => other == main) { main = name }
   }
 
-  var short = "", unclued = "", cut_off = "", misnumbered = ""
+  var short = "", unclued = "", cut_off = "", one_letter = "", misnumbered = ""
   for answer in answers {
     for run in runs {
       if lies_in(answer, run) and run.cells.size > answer.cells.size {
@@ -138,6 +138,8 @@ fn faults_of(answers: [Line], white: [Cell]) -> Text {
       cut_off += "    {answer.label()}\n"
     }
 
+    if answer.cells.size == 1 { one_letter += "    {answer.label()}\n" }
+
     number = number_at(answer.cells[0], answers)
     if answer.number != number { misnumbered += "    {answer.label()} should be {number}\n" }
   }
@@ -148,10 +150,11 @@ fn faults_of(answers: [Line], white: [Cell]) -> Text {
     unclued += "    row {row}, column {column}: {run.cells.size} squares {run.way()}\n"
   }
 
-  first_three = titled("Answers that fall short of their run", short)
+  first_four = titled("Answers that fall short of their run", short)
     + titled("Runs with no clue", unclued)
     + titled("Answers cut off from the rest", cut_off)
-  if first_three == "" { titled("Wrong clue numbers", misnumbered) } else { first_three }
+    + titled("Answers of one letter", one_letter)
+  if first_four == "" { titled("Wrong clue numbers", misnumbered) } else { first_four }
 }
 
 fn lies_in(answer: Line, run: Line) -> Bool {
