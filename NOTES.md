@@ -12,7 +12,7 @@
 6. Every wrong hint and every real clash is listed, whatever the old helper says, and a real clash is never called false.
 7. Whether my house splits or joins at hyphens never changes an answer's squares, or the spellings that are listed for it.
 8. The drawing shows each answer's own letters in its own squares, with `?` just at the real clashes, and every other square is black.
-9. `grid` calls a puzzle sound only if `check` does, and every run of two or more squares is exactly one answer.
+9. `grid` calls a puzzle sound only if `check` does, every run of two or more squares is exactly one answer, and each answer fills exactly one whole run of two or more squares.
 10. `--brief` never changes whether a puzzle is called sound, or the exit code.
 11. Every wrong hint, real clash and shape fault in the full report is in the brief one too, in the same words.
 
@@ -32,6 +32,6 @@
 - A puzzle's numbers run from 1 to 1,000,000,000.
 - A puzzle that's too big to draw is refused like any other, with code 2, so `grid` lists none of its hints, clashes or spellings. `check` still does. The message names the first answer in the file that goes too far, and a bad line anywhere in the file is reported instead.
 - A square with a real clash is white, so it's part of its runs and its piece.
-- An answer of one letter is numbered like any other, and falls short if a white square is next to it in its own direction.
+- An answer of one letter also falls short if a white square is next to it in its own direction.
 - Two answers that each fill the same run are a fault. They can't have the same clue number, so at least one is listed as misnumbered.
-- Only the other three shape faults hold back the wrong clue numbers. A wrong hint or a clash doesn't.
+- Only the other four shape faults hold back the wrong clue numbers. A wrong hint or a clash doesn't.

@@ -64,7 +64,8 @@ Squares that an answer fills are white. A *run* is an unbroken line of them, acr
 1. **Answers that fall short of their run,** in their own direction.
 2. **Runs with no clue,** which have two or more squares and no answer of their direction.
 3. **Answers cut off from the rest.** White squares that share a side are in one piece. The main piece has the most squares, and a tie goes to the one that starts first in reading order, which is row by row from the top, each from column 1.
-4. **Wrong clue numbers.** The squares where answers start are numbered from 1 in reading order. These are only listed once the other three are mended, since that shifts the numbers.
+4. **Answers of one letter,** which fill just one square after house spellings. They're listed even if another section has them too. `check` and `convert` accept them.
+5. **Wrong clue numbers.** The squares where answers start are numbered from 1 in reading order. These are only listed once the other four are mended, since that shifts the numbers.
 
 `Grid:` shows each square's letter, `#` if it's black, or `?` if it has a real clash. Only a sound puzzle also gets `Blank grid:`, with its clue numbers, and `_` in the other white squares. Each row is between two invisible right-to-left marks, which keep column 1 on the right.
 
@@ -105,8 +106,8 @@ Of a puzzle that `check` accepts, whatever the old helper makes of it:
 Of `grid`, on such a puzzle:
 - It's too big to draw just when it fills a square past row or column 100. Otherwise the grid ends at the last row and column that are filled.
 - The drawing has `?` just at the real clashes, each answer's own letters in the rest of its squares, and `#` in every other square. Joining those squares into lines is only tested.
-- It's called sound only if `check` calls it sound, and every run of two or more squares is exactly one answer.
-- It finds just the answers that fall short and the runs that have no clue. If it finds no other shape fault, it finds just the wrong clue numbers, and otherwise it holds them back.
+- It's called sound only if `check` calls it sound, every run of two or more squares is exactly one answer, and each answer fills exactly one whole run of two or more squares.
+- It finds just the answers that fall short, the runs that have no clue and the answers of one letter. If it finds no other shape fault, it finds just the wrong clue numbers, and otherwise it holds them back.
 - Every shape fault that it finds is listed. That no others are listed is only tested.
 - It's called sound just when `check` calls it sound and no shape fault is found. Finding the answers that are cut off is only tested.
 - Its report has all of `check`'s sections, and has no blank grid if it needs mending.

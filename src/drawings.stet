@@ -26,11 +26,13 @@ fn shape_sections(survey: Survey) -> List<Text> {
   claim every short in survey.shortfalls { result.has(item_line(shortfall(short))) }
   claim every run in survey.unclued_runs { result.has(item_line(unclued_run(run))) }
   claim every clue in survey.cut_off { result.has(item_line(clue.label())) }
+  claim every clue in survey.one_letter { result.has(item_line(clue.label())) }
   claim every wrong in survey.wrong_numbers { result.has(item_line(wrong_number(wrong))) }
 
   titled("Answers that fall short of their run", survey.shortfalls.map(short => shortfall(short)))
     + titled("Runs with no clue", survey.unclued_runs.map(run => unclued_run(run)))
     + titled("Answers cut off from the rest", survey.cut_off.map(clue => clue.label()))
+    + titled("Answers of one letter", survey.one_letter.map(clue => clue.label()))
     + titled("Wrong clue numbers", survey.wrong_numbers.map(wrong => wrong_number(wrong)))
 }
 

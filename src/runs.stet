@@ -15,6 +15,7 @@ pub fn through(laid: Board, square: Square, direction: Direction) -> Run {
     invariant steps(start, direction, square) is some(back)
       and back >= 0
       and is_white_for(laid.puzzle, start, direction, back + 1)
+    decreases start.row + start.column
 
     start = start.moved(direction, -1)
   }
@@ -22,6 +23,7 @@ pub fn through(laid: Board, square: Square, direction: Direction) -> Run {
   var length = 1
   while laid.is_white(start.moved(direction, length)) {
     invariant length >= 1 and is_white_for(laid.puzzle, start, direction, length)
+    decreases laid.rows + laid.columns - length
 
     length += 1
   }

@@ -16,14 +16,16 @@ pub type Survey {
   pub readonly shortfalls: List<Shortfall>,
   pub readonly unclued_runs: List<Run>,
   pub readonly cut_off: List<Clue>,
+  pub readonly one_letter: List<Clue>,
   pub readonly wrong_numbers: List<WrongNumber>,
   pub readonly numbers: Map<Square, Int>,  // of the squares where answers start
 }
   claim @found.puzzle == @board.puzzle
   claim every short: Shortfall { @shortfalls.has(short) == is_shortfall(@board.puzzle, short) }
   claim every run: Run { @unclued_runs.has(run) == has_no_clue(@board.puzzle, run) }
+  claim every clue: Clue { @one_letter.has(clue) == has_one_letter(@board.puzzle, clue) }
   claim is_numbering(@board.puzzle, @numbers)
-  claim if @shortfalls.is_empty() and @unclued_runs.is_empty() and @cut_off.is_empty() {
+  claim if @shortfalls.size + @unclued_runs.size + @cut_off.size + @one_letter.size == 0 {
     every wrong: WrongNumber {
       @wrong_numbers.has(wrong) == is_wrong(@board.puzzle, @numbers, wrong)
     }
@@ -38,12 +40,25 @@ pub fn survey(take laid: Board) -> Survey {
   shortfalls = short_answers(laid)
   unclued_runs = runs_with_no_clue(laid)
   cut_off = outside_main_piece(laid)
+  one_letter = one_letter_answers(laid)
   numbers = number_squares(laid)
 
   // Mending any other fault of shape would shift the numbers.
-  is_settled = shortfalls.is_empty() and unclued_runs.is_empty() and cut_off.is_empty()
+  is_settled = shortfalls.is_empty()
+    and unclued_runs.is_empty()
+    and cut_off.is_empty()
+    and one_letter.is_empty()
   wrong_numbers = if is_settled { misnumbered(laid, numbers) } else { [] }
-  Survey { board: laid, found, shortfalls, unclued_runs, cut_off, wrong_numbers, numbers }
+  Survey {
+    board: laid,
+    found,
+    shortfalls,
+    unclued_runs,
+    cut_off,
+    one_letter,
+    wrong_numbers,
+    numbers,
+  }
 }
 
 pub fn Survey.has_faults(self) -> Bool {
@@ -56,10 +71,12 @@ pub fn Survey.has_faults(self) -> Bool {
   claim if not result { is_one_run_per_answer(@board.puzzle) }
 
   proof good_shape_has_one_answer_per_run(self)
+  proof good_shape_has_one_run_per_answer(self)
   @found.has_faults()
     or not @shortfalls.is_empty()
     or not @unclued_runs.is_empty()
     or not @cut_off.is_empty()
+    or not @one_letter.is_empty()
     or not @wrong_numbers.is_empty()
 }
 
@@ -125,6 +142,14 @@ fn white_neighbors(laid: Board, square: Square) -> List<Square> {
     .filter(neighbor => laid.is_white(neighbor))
 }
 
+fn one_letter_answers(laid: Board) -> List<Clue> {
+  claim every clue: Clue { result.has(clue) == has_one_letter(laid.puzzle, clue) }
+
+  laid.puzzle
+    .filter(counted => counted.entry.answer.squares.size == 1)
+    .map(counted => counted.entry.clue)
+}
+
 // Numbers the squares where answers start, from 1 in reading order.
 fn number_squares(laid: Board) -> Map<Square, Int> {
   claim is_numbering(laid.puzzle, result)
@@ -162,6 +187,7 @@ spec fn has_good_shape(survey: Survey) -> Bool {
   (every short: Shortfall { not is_shortfall(puzzle, short) })
     and (every run: Run { not has_no_clue(puzzle, run) })
     and survey.cut_off.is_empty()
+    and (every clue: Clue { not has_one_letter(puzzle, clue) })
     and every wrong: WrongNumber { not is_wrong(puzzle, survey.numbers, wrong) }
 }
 
@@ -184,13 +210,12 @@ pub spec fn is_one_answer_per_run(puzzle: [Counted]) -> Bool {
 // Each answer fills a whole run of two or more squares. Its place and length allow only one.
 pub spec fn is_one_run_per_answer(puzzle: [Counted]) -> Bool {
   every counted in puzzle {
-    any run: Run {
-      runs.is_run(puzzle, run)
-        and run.length >= 2
-        and lies_in(counted.entry, run)
-        and is_whole_run(counted.entry, run)
-    }
+    any run: Run { is_place_of(puzzle, counted.entry, run) }
   }
+}
+
+spec fn is_place_of(puzzle: [Counted], entry: Entry, run: Run) -> Bool {
+  runs.is_run(puzzle, run) and run.length >= 2 and lies_in(entry, run) and is_whole_run(entry, run)
 }
 
 spec fn is_whole_run(entry: Entry, run: Run) -> Bool {
@@ -218,6 +243,12 @@ spec fn has_no_clue(puzzle: [Counted], run: Run) -> Bool {
   runs.is_run(puzzle, run)
     and run.length >= 2
     and not any counted in puzzle { lies_in(counted.entry, run) }
+}
+
+spec fn has_one_letter(puzzle: [Counted], clue: Clue) -> Bool {
+  any counted in puzzle {
+    counted.entry.clue == clue and counted.entry.answer.squares.size == 1
+  }
 }
 
 spec fn is_numbering(puzzle: [Counted], numbers: Map<Square, Int>) -> Bool {
@@ -270,6 +301,25 @@ proof fn good_shape_has_one_answer_per_run(survey: Survey) {
         clue: entry.clue,
         right_number: survey.numbers[entry.start()],
       })
+    }
+  }
+}
+
+proof fn good_shape_has_one_run_per_answer(survey: Survey) {
+  claim if has_good_shape(survey) { is_one_run_per_answer(survey.board.puzzle) }
+
+  puzzle = survey.board.puzzle
+  if has_good_shape(survey) {
+    // An answer fills the run that it starts in, and has more than one letter.
+    prove every at in 0..puzzle.size {
+      any run: Run { is_place_of(puzzle, puzzle[at].entry, run) }
+    } by {
+      entry = puzzle[at].entry
+      prove recheck.letter_in(entry, entry.start()) is not none
+      own = run_of(survey.board, entry)
+      no_shortfall_means_whole_run(survey.board, at, own)
+      prove not has_one_letter(puzzle, entry.clue)
+      prove is_place_of(puzzle, entry, own)
     }
   }
 }

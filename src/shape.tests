@@ -2,9 +2,10 @@ import ./samples { puzzle_of }
 
 fn survey_of(lines: [Str]) -> Survey { survey(board.lay_out(puzzle_of(lines))) }
 
-test "an answer of one letter is sound by itself, and falls short inside a longer run" {
-  expect not survey_of(["1 across 1 1 (1) א"]).has_faults()
-  expect not survey_of(["1 across 1 1 (2) אב", "1 down 1 1 (1) א"]).has_faults()
+test "an answer of one letter is a fault by itself, and also falls short inside a longer run" {
+  expect survey_of(["1 across 1 1 (1) א"]).has_faults()
+  expect survey_of(["1 across 1 1 (2) אב", "1 down 1 1 (1) א"]).has_faults()
+  expect not survey_of(["1 across 1 1 (2) \u{5f0}"]).has_faults()  // A ligature fills two squares.
 
   surveyed = survey_of(["1 across 1 1 (1) א", "1 down 1 1 (2) אב", "2 down 2 1 (1) ב"])
   expect surveyed.shortfalls
@@ -56,6 +57,12 @@ test "a run that's filled twice is never sound, even by the same word" {
 }
 
 test "each other fault of shape holds back the wrong numbers" {
-  other = each("8 across 1 3 (1) ת", "8 across 2 3 (2) אב", "8 across 3 1 (2) אב")
+  other = each(
+    "8 across 1 3 (1) ת",
+    "8 across 1 2 (2) ית",
+    "8 across 2 3 (2) אב",
+    "8 across 3 1 (2) אב",
+    "8 down 1 2 (1) י",
+  )
   expect wrong_numbers(["7 across 1 1 (3) בית", other]) == []
 }

@@ -61,6 +61,8 @@ expect_report(
     1,
     ["p needs mending: 5,000 answers checked", "  Answers cut off from the rest:"]
     + [f"    {number} down" for number in range(2, 5001)]
+    + ["  Answers of one letter:"]
+    + [f"    {number} down" for number in range(1, 5001)]
     + drawing("Grid", lambda row, column: "#" if (row + column) % 2 else letter(row, column)),
 )
 
@@ -72,5 +74,7 @@ expect_report(
     + [f"    {number} across fills 1 of 100 squares" for number in range(1, 10_001)]
     + ["  Runs with no clue:"]
     + [f"    row 1, column {column}: 100 squares down" for column in LINES]
+    + ["  Answers of one letter:"]
+    + [f"    {number} across" for number in range(1, 10_001)]
     + drawing("Grid", letter),
 )
