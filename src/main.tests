@@ -184,6 +184,58 @@ test "an ellipsis that's typed as periods ends a word" with scenarios {
   })
 }
 
+test "initials don't run into the name, with or without a space" with scenarios {
+  with_tool(() => {
+    write_file("p", lines([
+      "1 across 1 1 (7) א.ב.יהושע",
+      "2 across 3 1 (2,5) א.ב.יהושע",
+      "3 across 5 1 (2,5) א.ב. יהושע",
+    ]))
+
+    expect run_command("check p") == CommandResult {
+      exit_code: 1,
+      stdout: lines([
+        "p needs mending: 3 answers checked",
+        "  Wrong length hints:",
+        "    1 across has (7) but needs (2,5), and the old helper missed it: א.ב.יהושע",
+      ]),
+    }
+  })
+}
+
+test "a single period ends a word only between one letter and two or more" with scenarios {
+  with_tool(() => {
+    (answer, squares, lengths) = each(
+      ("א.ב.יהושע", "א ב י ה ו ש ע", "(2,5)"),
+      ("ג׳.ק.רולינג", "ג ק ר ו ל י נ ג", "(2,6)"),
+      ("ש.בֶּן-ציון", "ש ב נ צ י ו נ", "(1,2,4)"),
+      ("י.ל.פֶּרֶץ", "י ל פ ר צ", "(2,3)"),
+      ("ת.ד.", "ת ד", "(2)"),
+      ("בי.בי.סי", "ב י ב י ס י", "(6)"),
+      ("פרופ.כהן", "פ ר ו פ כ ה נ", "(7)"),
+      ("ה׳", "ה", "(1)"),
+    )
+
+    expect run_command("convert {answer}") == CommandResult {
+      stdout: lines(["answer: {answer}", "squares: {squares}", "lengths: {lengths}"]),
+    }
+  })
+}
+
+test "the name after an initial has its own spelling, and isn't joined to it" with scenarios {
+  with_tool(() => {
+    write_file("house.txt", "hyphens join\nspelling גרדון = גורדון\n")
+    write_file("p.txt", lines(["1 across 1 1 (2,6) י.ל.גרדון", "2 across 3 1 (1,8) ד.בן-גוריון"]))
+    expect run_command("--house house.txt --brief check p.txt") == CommandResult {
+      stdout: lines([
+        "p.txt is sound: 2 answers checked",
+        "  Spellings substituted:",
+        "    1 across: גרדונ is filled as גורדונ",
+      ]),
+    }
+  })
+}
+
 const joining_house = """
   hyphens join
   spelling שלחן = שולחן
