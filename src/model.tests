@@ -2,7 +2,8 @@
 // program's. A puzzle is built from fragments whose squares are written out by hand, and each
 // square of a small grid is looked at in turn.
 
-// `squares` has a space where a word ends, and a hyphen where the house decides.
+// `squares` has a space where a word ends, a hyphen where the house decides, and a period where
+// its neighbors do.
 table Fragment | typed: Str | squares: Str | old_kept: Str {
   mem          | "מ"        | "מ"          | "מ"
   final_mem    | "ם"        | "מ"          | "ם"
@@ -12,6 +13,7 @@ table Fragment | typed: Str | squares: Str | old_kept: Str {
   point        | "\u{5b8}"  | ""           | "\u{5b8}"
   geresh       | "\u{5f3}"  | ""           | "\u{5f3}"
   apostrophe   | "'"        | ""           | ""
+  period       | "."        | "."          | ""
   space        | " "        | " "          | ""
   maqaf        | "\u{5be}"  | "-"          | "\u{5be}"
 }
@@ -43,7 +45,7 @@ pub fn work_out(drafts: Drafts, joins: Bool) -> Case {
     fragments = draft.fragments + [Fragment.final_mem]
     typed: Text = fragments.map(fragment => fragment.typed).join("").trim()
     old_kept = fragments.map(fragment => fragment.old_kept).join("").char_list()
-    written = fragments.map(fragment => fragment.squares).join("")
+    written = without_periods(fragments.map(fragment => fragment.squares).join(""))
     var spaced = ""
     for word in written.words() {
       for piece in word.split('-') {
@@ -94,6 +96,24 @@ pub fn work_out(drafts: Drafts, joins: Bool) -> Case {
   brief_report = to_mend + substituted
   house = "hyphens {if joins { "join" } else { "split" }}\nspelling מם = מום\n"
   Case { house, puzzle, report, brief_report, exit_code: if is_sound { 0 } else { 1 } }
+}
+
+// A period becomes a space if it follows another, or has one letter before it and more after it.
+fn without_periods(squares: Str) -> Text {
+  parts = squares.split('.').list()
+  var text: Text = parts[0]
+  for at in 1..parts.size {
+    before = runs_of_letters(parts[at - 1]).reversed()[0]
+    after = runs_of_letters(parts[at])[0]
+    if (at > 1 and parts[at - 1] == "") or (before == 1 and after >= 2) { text += " " }
+    text += parts[at]
+  }
+
+  text
+}
+
+fn runs_of_letters(part: Str) -> List<Int> {
+  part.replace("-", " ").split(' ').map(run => run.char_count())
 }
 
 fn clash_lists(worked: [Worked]) -> (Text, Text, Text) {

@@ -40,7 +40,7 @@ pub fn read(text: Str) -> List<Compound> {
 
   var compounds = List<Compound>(), compound = Compound(), word = Word(), follows_period = false
   for at, c in chars {
-    invariant (compounds, compound, word) == progress(chars[..at])
+    invariant (compounds, compound, word) == progress(chars[..at], chars[at..])
     invariant in_a_row(in_a_row(compounds)) + in_a_row(compound) + word == letters_in(chars[..at])
     invariant follows_period == ends_in_period(chars[..at])
 
@@ -86,8 +86,22 @@ pub spec fn is_readable(chars: [Char]) -> Bool {
   letters_in(chars).size > 0 and every c in chars { letters.role(c) is not :unknown }
 }
 
-spec fn ends_compound(before: [Char], c: Char) -> Bool {
-  letters.role(c) is :gap or (c == '.' and ends_in_period(before))
+spec fn ends_compound(before: [Char], c: Char, rest: [Char]) -> Bool {
+  is_before_name = letters_at_end(before) == 1 and letters_at_start(rest) >= 2
+  letters.role(c) is :gap or (c == '.' and (ends_in_period(before) or is_before_name))
+}
+
+// The letters on each side of a period are counted up to the nearest of these.
+spec fn stops_the_count(c: Char) -> Bool { letters.role(c) is :period | :hyphen | :gap }
+
+spec fn letters_at_end(chars: [Char]) -> Int {
+  c = chars.last() else return 0
+  if stops_the_count(c) { 0 } else { letters_at_end(chars[..chars.size - 1]) + letters_of(c).size }
+}
+
+spec fn letters_at_start(chars: [Char]) -> Int {
+  c = chars.first() else return 0
+  if stops_the_count(c) { 0 } else { letters_of(c).size + letters_at_start(chars[1..]) }
 }
 
 // Marks are passed over, so that a stray point or direction mark can't break up an ellipsis.
@@ -96,12 +110,13 @@ spec fn ends_in_period(chars: [Char]) -> Bool {
   if letters.role(c) is :mark { ends_in_period(chars[..chars.size - 1]) } else { c == '.' }
 }
 
-// The compounds that have ended, and the compound and the word that are still being read.
-spec fn progress(chars: [Char]) -> ([[[Letter]]], [[Letter]], [Letter]) {
+// The compounds that have ended, and the compound and the word that are still being read. `rest`
+// is the text that's still to come.
+spec fn progress(chars: [Char], rest: [Char]) -> ([[[Letter]]], [[Letter]], [Letter]) {
   c = chars.last() else return ([], [], [])
   before = chars[..chars.size - 1]
-  (ended, compound, word) = progress(before)
-  if ends_compound(before, c) {
+  (ended, compound, word) = progress(before, [c] + rest)
+  if ends_compound(before, c, rest) {
     (closed(ended, closed(compound, word)), [], [])
   } else if letters.role(c) is :hyphen {
     (ended, closed(compound, word), [])
@@ -115,7 +130,7 @@ spec fn closed<T: Exact>(ended: [[T]], open: [T]) -> [[T]] {
 }
 
 pub spec fn compounds_in(chars: [Char]) -> [[[Letter]]] {
-  (ended, compound, word) = progress(chars)
+  (ended, compound, word) = progress(chars, [])
   closed(ended, closed(compound, word))
 }
 
@@ -131,12 +146,23 @@ pub proof fn points_are_ignored(chars: [Char]) {
   claim compounds_in(chars) == compounds_in(unpointed(chars))
   claim is_readable(chars) == is_readable(unpointed(chars))
 
-  progress_ignores_points(chars)
+  progress_ignores_points(chars, [])
 }
 
-proof fn progress_ignores_points(chars: [Char]) {
-  claim progress(chars) == progress(unpointed(chars))
+proof fn progress_ignores_points(chars: [Char], rest: [Char]) {
+  claim progress(chars, rest) == progress(unpointed(chars), unpointed(rest))
+
+  c = chars.last() else return
+  before = chars[..chars.size - 1]
+  progress_ignores_points(before, [c] + rest)
+  periods_ignore_points(before)
+  periods_ignore_points(rest)
+}
+
+proof fn periods_ignore_points(chars: [Char]) {
   claim ends_in_period(chars) == ends_in_period(unpointed(chars))
+  claim letters_at_end(chars) == letters_at_end(unpointed(chars))
+  claim letters_at_start(chars) == letters_at_start(unpointed(chars))
 }
 
 pub spec fn without_final_forms(chars: [Char]) -> [Char] { chars.map(c => ordinary_form(c)) }
@@ -155,12 +181,23 @@ pub spec fn ordinary_form(c: Char) -> Char {
 pub proof fn final_forms_are_ignored(chars: [Char]) {
   claim compounds_in(chars) == compounds_in(without_final_forms(chars))
 
-  progress_ignores_final_forms(chars)
+  progress_ignores_final_forms(chars, [])
 }
 
-proof fn progress_ignores_final_forms(chars: [Char]) {
-  claim progress(chars) == progress(without_final_forms(chars))
+proof fn progress_ignores_final_forms(chars: [Char], rest: [Char]) {
+  claim progress(chars, rest) == progress(without_final_forms(chars), without_final_forms(rest))
+
+  c = chars.last() else return
+  before = chars[..chars.size - 1]
+  progress_ignores_final_forms(before, [c] + rest)
+  periods_ignore_final_forms(before)
+  periods_ignore_final_forms(rest)
+}
+
+proof fn periods_ignore_final_forms(chars: [Char]) {
   claim ends_in_period(chars) == ends_in_period(without_final_forms(chars))
+  claim letters_at_end(chars) == letters_at_end(without_final_forms(chars))
+  claim letters_at_start(chars) == letters_at_start(without_final_forms(chars))
 }
 
 pub spec fn bare(chars: [Char]) -> [Char] { without_final_forms(unpointed(chars)) }

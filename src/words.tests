@@ -26,6 +26,44 @@ test "periods in a row end a word, even with marks between them" {
   expect spelled("...א.ב...ג.ד...") == "אב גד"
 }
 
+// What may stand beside a period.
+table Beside | typed: Str | count: Int {
+  letter     | "מ"        | 1
+  pointed    | "\u{fb4b}" | 1
+  ligature   | "\u{5f0}"  | 2
+  point      | "\u{5b8}"  | 0
+  geresh     | "\u{5f3}"  | 0
+  invisible  | "\u{200f}" | 0
+}
+
+type Side = List<Beside> where it.size <= 3
+
+// Where the count stops, before the period and after it. No period here ends a word by itself.
+table Stop | before: Str | after: Str {
+  edge     | ""          | ""
+  period   | "אב."       | ".ג"
+  ellipsis | "אב..."     | "...גד"
+  hyphen   | "אב-"       | "-גד"
+  space    | "אב "       | " גד"
+}
+
+test "a single period is a space between one letter and two or more, and is otherwise nothing" (
+  before: Side,
+  after: Side,
+) {
+  (first, last) = (each(Stop.all), each(Stop.all))
+  head = "{first.before}{before.map(beside => beside.typed).join("")}"
+  tail = "{after.map(beside => beside.typed).join("")}{last.after}"
+  counts = (before.sum(beside => beside.count), after.sum(beside => beside.count))
+  is_single = not (counts.0 == 0 and first is :period) and not (counts.1 == 0 and last is :period)
+  meant = if not is_single or (counts.0 == 1 and counts.1 >= 2) { " " } else { "" }
+  if counts == (0, 0) and (first, last) == (:edge, :edge) {
+    expect spelled("{head}.{tail}") fails :no_letters
+  } else {
+    expect spelled("{head}.{tail}") == spelled("{head}{meant}{tail}")
+  }
+}
+
 test "a hyphen ends a word, but not a compound" {
   expect spelled("בית{each('\u{5be}', '-', '\u{2013}')}ספר") == "בית-ספר"
 }
