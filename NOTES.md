@@ -4,7 +4,7 @@
 - **May `--brief` leave out the spellings that were substituted?** Its ticket gives a sound puzzle just its first line, and any other just the sections that make it need mending. But SPEC.md says that spellings are never substituted without being listed (rule 4), and the ticket doesn't mention them. So for now a brief report keeps `Spellings substituted:`, in its usual place, even for a sound puzzle. A puzzle in which no house spelling is used gets just what the ticket says.
 
 ## Rules that must always hold
-1. Adding vowel points never changes my answer's squares.
+1. Adding vowel points never changes my answer's squares or word lengths, also where it has initials.
 2. A final letter matches its ordinary form at a crossing.
 3. The word lengths add up to the squares filled, in reading order, whether my house splits or joins at hyphens.
 4. An alternative spelling is never substituted without being listed, also inside a joined phrase, and also under `--brief`.
@@ -18,7 +18,7 @@
 
 ## Other rules
 - A house spelling matches a whole word by its squares alone. So it applies whatever the points or abbreviation marks, and not to the word with a prefix. It doesn't tell an abbreviation from a word, so a rule for ת״א also respells תא. No spelling is built in.
-- A spelling is applied once, even if its result has a rule of its own. Each side has to be one word, and two rules for one word have to agree.
+- A spelling is applied once, even if its result has a rule of its own. Each side has to be one word, so one with an initial and a name, such as ש.עגנון, is refused. Two rules for one word have to agree.
 - A space beside a hyphen keeps two words apart, even under `hyphens join`.
 - A substitution is listed as squares, so it shows no final forms.
 - legacy/letter_count.py is a stand-in for her old helper, and hers can take its place if it has `strip_known` and `count`. If hers raises an exception, `check` or `grid` stops with code 101, and the later puzzles go unchecked.

@@ -71,7 +71,8 @@ Squares that an answer fills are white. A *run* is an unbroken line of them, acr
 
 ## The rules
 - Each letter fills one square, and a final letter is filled as its ordinary form. A ligature fills two.
-- Vowel points, cantillation and invisible characters (direction marks, joiners, soft hyphens and zero-width spaces) take no square, and don't end a word. The same goes for the geresh, gershayim, quotes and single periods, so an abbreviation is one word.
+- Vowel points, cantillation and invisible characters (direction marks, joiners, soft hyphens and zero-width spaces) take no square, and don't end a word. The same goes for the geresh, gershayim, quotes and single periods, so an abbreviation is one word, apart from the next rule.
+- **A single period ends a word, as a space does, if it has exactly one letter before it and two or more after it.** Each side is counted up to the nearest period, hyphen, word break or end of the answer, before house spellings. Points, abbreviation marks and invisible marks don't count, and a ligature counts as two letters. Spellings are looked up for the words that result. So א.ב.יהושע needs `(2,5)`, while ת.ד. needs `(2)` and בי.בי.סי needs `(6)`. The rule knows no longer abbreviation, so פרופ.כהן is one word unless a space is typed after the period.
 - Spaces, `, ; : ! ? …`, two or more periods in a row, the paseq and the sof pasuq end a word. So does a maqaf, a hyphen or a dash. If the house joins at those, words with only hyphens between them share one length in the hint, and nothing else changes.
 - Anything else, such as a digit or a Latin letter, is refused.
 
@@ -88,7 +89,8 @@ The direction is `across` or `down`, or in Hebrew `מאוזן` or `מאונך`. 
 
 ## What's proved
 Of converting an answer:
-- Adding vowel points never changes its squares or word lengths, or whether it's accepted.
+- Adding vowel points never changes its squares or word lengths, or whether it's accepted, also where it has initials.
+- A single period ends a word just when it has one letter before it and two or more after it.
 - Changing a final letter to its ordinary form never changes the squares or word lengths either.
 - Whether the house splits or joins at hyphens never changes the squares, or the spellings that are listed.
 - In both houses, the word lengths add up to the squares filled, and both come from the same words, in reading order.

@@ -25,10 +25,9 @@ test "a line that isn't a rule is refused" {
     problem: :unknown_rule,
   }
 
-  expect parse(each("spelling תא = תל אביב", "spelling אי־שם = אישם")) fails Error {
-    line: 1,
-    problem: :not_one_word,
-  }
+  expect parse(
+    each("spelling תא = תל אביב", "spelling אי־שם = אישם", "spelling ש.עגנון = שעגנון")
+  ) fails Error { line: 1, problem: :not_one_word }
 
   expect parse("spelling אמא =") fails Error { line: 1, problem: :bad_text(:no_letters) }
 }

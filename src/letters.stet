@@ -8,7 +8,7 @@ pub type Role =
   | ligature(Letter, Letter)  // two letters typed as one character
   | mark                      // takes no square, and doesn't end a word
   | hyphen                    // takes no square, and ends a word but not a compound
-  | period                    // takes no square, and ends a word if it follows another
+  | period                    // takes no square, and ends a word in an ellipsis or before a name
   | gap                       // ends a word
   | unknown
 

@@ -39,16 +39,21 @@ pub fn read(text: Str) -> List<Compound> {
   }
 
   var compounds = List<Compound>(), compound = Compound(), word = Word(), follows_period = false
+  var letters_behind = 0  // since the last period, hyphen or gap
   for at, c in chars {
     invariant (compounds, compound, word) == progress(chars[..at], chars[at..])
     invariant in_a_row(in_a_row(compounds)) + in_a_row(compound) + word == letters_in(chars[..at])
     invariant follows_period == ends_in_period(chars[..at])
+    invariant letters_behind == letters_at_end(chars[..at])
 
+    // One period marks an abbreviation, unless it's between an initial and a name. More are an
+    // ellipsis.
     role = letters.role(c)
+    is_before_name = role is :period and letters_behind == 1 and letters_ahead(chars[at + 1..]) >= 2
     match role {
       :letter(only) => word.push(only)
       :ligature(first, second) => word.extend([first, second])
-      :period if not follows_period => {}  // One marks an abbreviation, and more are an ellipsis.
+      :period if not follows_period and not is_before_name => {}
       :hyphen => move_unless_empty(edit word, edit compound)
       :gap | :period => {
         move_unless_empty(edit word, edit compound)
@@ -58,12 +63,34 @@ pub fn read(text: Str) -> List<Compound> {
     }
 
     if role is not :mark { follows_period = role is :period }
+    letters_behind = if letter_count(role) is some(count) { letters_behind + count } else { 0 }
   }
 
   move_unless_empty(edit word, edit compound)
   move_unless_empty(edit compound, edit compounds)
   if compounds.is_empty() { fail TextError.no_letters }
   compounds
+}
+
+fn letters_ahead(chars: [Char]) -> Int {
+  claim result == letters_at_start(chars)
+
+  var total = 0
+  for at, c in chars {
+    invariant total + letters_at_start(chars[at..]) == letters_at_start(chars)
+
+    total += letter_count(letters.role(c)) else return total
+  }
+
+  total
+}
+
+// What a character adds to the count of letters beside a period, or none if the count stops there.
+table letter_count(role: letters.Role) -> Int? {
+  :letter(_)                 => 1
+  :ligature(_, _)            => 2
+  :mark or :unknown          => 0
+  :period or :hyphen or :gap => none
 }
 
 fn move_unless_empty<T>(edit open: List<T>, edit ended: List<List<T>>) {
