@@ -361,12 +361,53 @@ test "direction marks reach the old helper, but not the report" with scenarios {
   with_tool(() => {
     write_file("p\u{202e}", "1 across 1 1 (2) \u{202e}ים\n2 across 3 1 (4) א\u{202e}ם")
     expect run_command("check p\u{202e}").stdout == lines([
-      `p\xe2\x80\xae needs mending: 2 answers checked`,
+      "p needs mending: 2 answers checked",
       "  Wrong length hints:",
       "    2 across has (4) but needs (2), and the old helper counts 3: אם",
       "  Right hints that the old helper disputes:",
       "    1 across has (2), but the old helper counts 3: ים",
     ])
+  })
+}
+
+test "a report names a file as her folder shows it, without direction marks" with scenarios {
+  with_tool(() => {
+    write_file("\u{200f}תשבץ.txt", "1 across 1 1 (3) בית\n")
+    write_file("\u{202b}חג\u{202c}\u{200e} 12.txt", "1 across 1 1 (4) בית\n")
+    expect run_command("check \u{200f}תשבץ.txt '\u{202b}חג\u{202c}\u{200e} 12.txt'")
+      == CommandResult {
+        exit_code: 1,
+        stdout: lines([
+          "תשבץ.txt is sound: 1 answer checked",
+          "חג 12.txt needs mending: 1 answer checked",
+          "  Wrong length hints:",
+          "    1 across has (4) but needs (3), and the old helper counts 3: בית",
+        ]),
+      }
+
+    write_file("\u{2067}תשבץ\u{2069}\u{61c}.txt", "1 across 1 1 (3) בית\n")
+    expect run_command("grid \u{2067}תשבץ\u{2069}\u{61c}.txt") == CommandResult {
+      stdout: lines([
+        "תשבץ.txt is sound: 1 answer checked",
+        "  Grid:",
+        row("ב י ת"),
+        "  Blank grid:",
+        row("1 _ _"),
+      ]),
+    }
+  })
+}
+
+test "a message on standard error still shows a name's direction marks" with scenarios {
+  with_tool(() => {
+    write_file("\u{200f}p", "")
+    expect run_command("{each("check", "grid")} \u{200f}p \u{200f}lost") == CommandResult {
+      exit_code: 2,
+      stderr: lines([
+        `squares: \xe2\x80\x8fp: the puzzle has no answers`,
+        `squares: \u{200f}lost: no such file or folder`,
+      ]),
+    }
   })
 }
 
