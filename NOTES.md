@@ -27,6 +27,7 @@
 - In both kinds of file, any of Unicode's line breaks ends a line, including a CR by itself.
 - A puzzle is refused at its first bad line, or if it's empty or repeats a clue's number and direction. The other puzzles are still checked, but a bad house file stops everything.
 - A run has at most one house file, and a second `--house` is refused. A second `--brief` changes nothing.
+- A report's first line leaves the direction marks out of the file's name, so two names that differ only in those look the same. It shows a line break or another control character as an escape, such as `\x0a`, and a tab as a space. A message on standard error shows direction marks as escapes too.
 - A hint whose lengths are in reverse order is wrong, and is marked as reversed.
 - A hint's commas and hyphens may be mixed, and have spaces around them. A hint of any other form, such as `(3-)` or `(3 3)`, is refused for its form, and a length that's all digits but out of range for its range. If it has both troubles, the first decides.
 - A puzzle's numbers run from 1 to 1,000,000,000.

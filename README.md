@@ -138,5 +138,6 @@ Of the commands, unless output is lost:
 - That a hint is accepted with any mix of commas and hyphens, and which message a bad one gets.
 - Reading the house file, which is compared with a model on generated files.
 - Which answers are cut off from the rest, and what the blank grid shows.
+- How a report shows a file's name, on generated names.
 - The wording and order of the reports. The whole output of `check`, and all that `grid` adds to it, are compared with separate models' on generated puzzles, with and without `--brief`.
 - The command line, passing the house and `--brief` to a command and its code to the shell, `convert`'s exit code, and code 3.

@@ -27,10 +27,13 @@ pub fn is_abbreviation_mark(c: Char) -> Bool {
     or c is '\u{2032}' | '\u{2033}'
 }
 
+pub fn is_direction_mark(c: Char) -> Bool {
+  c is '\u{61c}' | '\u{200e}' | '\u{200f}' | '\u{202a}'..='\u{202e}' | '\u{2066}'..='\u{2069}'
+}
+
 // Direction marks, joiners and the like, which editors add to Hebrew text unasked.
 pub fn is_invisible(c: Char) -> Bool {
-  c is '\u{200b}'..='\u{200f}' | '\u{202a}'..='\u{202e}' | '\u{2066}'..='\u{2069}'
-    or c is '\u{ad}' | '\u{61c}' | '\u{2060}' | '\u{feff}'
+  is_direction_mark(c) or c is '\u{ad}' | '\u{200b}'..='\u{200d}' | '\u{2060}' | '\u{feff}'
 }
 
 // The maqaf, and the hyphens and dashes that are typed for it.

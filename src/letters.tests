@@ -73,6 +73,10 @@ test "the points, abbreviation marks and invisible marks are the only ones that 
     == (points() + invisibles() + abbreviation_marks.char_list()).sorted()
 }
 
+test "the direction marks are just Unicode's" {
+  expect chars_where(c => is_direction_mark(c)) == with_property("Bidi_Control")
+}
+
 test "just the listed characters end a word" {
   expect chars_where(c => role(c) is :hyphen) == hyphens.char_list().sorted()
   expect chars_where(c => role(c) is :period) == ['.']

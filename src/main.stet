@@ -7,6 +7,7 @@ import system
 import ./answers
 import ./board { Board }
 import ./house { House }
+import ./letters
 import ./old_helper { OldHelper }
 import ./puzzles
 import ./recheck { Counted }
@@ -107,6 +108,16 @@ fn read_puzzle(file: cli.File, rules: House) -> List<Counted> {
   puzzle
 }
 
+// A report escapes a name's control characters, but leaves out its direction marks.
+fn shown_name(file: cli.File) -> Text {
+  var name = ""
+  for c in file.text().chars {
+    if not letters.is_direction_mark(c) { name.push_char(c) }
+  }
+
+  "{system.unquoted_line(name)}"
+}
+
 // A puzzle that's refused doesn't stop the others from being checked.
 fn check_all(files: [cli.File], rules: House, detail: Detail) -> u8 {
   // Each puzzle is read in turn, and its report is printed.
@@ -134,7 +145,7 @@ fn check_all(files: [cli.File], rules: House, detail: Detail) -> u8 {
     }
 
     found = recheck.compare(puzzle)
-    print_lines(report.findings("{file}", found, detail))
+    print_lines(report.findings(shown_name(file), found, detail))
     if found.has_faults() { exit_code = max(exit_code, Outcome.faults.exit_code) }
   }
 
@@ -190,7 +201,7 @@ fn draw_all(files: [cli.File], rules: House, detail: Detail) -> u8 {
     }
 
     survey = shape.survey(laid)
-    print_lines(report.with_grid("{file}", survey, detail))
+    print_lines(report.with_grid(shown_name(file), survey, detail))
     if survey.has_faults() { exit_code = max(exit_code, Outcome.faults.exit_code) }
   }
 
