@@ -21,7 +21,7 @@
 - A spelling is applied once, even if its result has a rule of its own. Each side has to be one word, so one with an initial and a name, such as ש.עגנון, is refused. Two rules for one word have to agree.
 - A space beside a hyphen keeps two words apart, even under `hyphens join`.
 - A substitution is listed as squares, so it shows no final forms.
-- legacy/letter_count.py is a stand-in for her old helper, and hers can take its place if it has `strip_known` and `count`. If hers raises an exception, `check` or `grid` stops with code 101, and the later puzzles go unchecked.
+- The old helper is a stand-in. Hers takes its place only after a new build, and only if it does all that README.md lists under "Putting in her own helper".
 - The old helper gets each answer as it was typed, less the spaces around it, and with no house spelling. It's taken to accept a hint whose numbers add up to its count, and to put each character that it keeps in a square.
 - An answer is laid out at its own length, not its hint's. One that runs into another in the same direction clashes wherever their letters differ.
 - In both kinds of file, any of Unicode's line breaks ends a line, including a CR by itself.

@@ -87,6 +87,36 @@ Both kinds are UTF-8 text, in which blank lines and lines that start with `#` ar
 
 The direction is `across` or `down`, or in Hebrew `מאוזן` or `מאונך`. The row and column are those of the first letter, with 1 1 at the top right. The hint has the printed word lengths, first word first, with a comma, maqaf, hyphen or dash between each two. Only the lengths are compared, and not what's between them, and reports print every hint with commas. So `(3-3)` and `(3,3)` are the same hint, and under `hyphens join` both are wrong for בית-ספר, which needs `(6)`. To keep the house spellings off one answer, put `as-written` or `ככתוב` before its hint.
 
+## Putting in her own helper
+legacy/letter_count.py is a stand-in for her old helper. **The program runs the copy that was made when it was built,** so any change to the helper or its files needs a new build.
+1. Save her helper as legacy/letter_count.py, in UTF-8, and make it do what's listed below.
+2. If it imports or reads other files of hers, put them in legacy/ too, and add them to the line in requirements.txt, as in `# files: legacy/letter_count.py legacy/marks.txt`.
+3. Run `stet build` in the project's top folder, and see that it ends with `build: passed.` If it fails, tmp/main goes on using the earlier helper, with no warning.
+4. If the program is kept somewhere else, copy both tmp/main and tmp/main.foreign there again.
+5. Try `tmp/main check` on a puzzle with a wrong hint, such as `1 across 1 1 (9) צה״ל`. The report says what the old helper counts, which is 4 for the stand-in and 3 for this one:
+
+```python
+def strip_known(answer):
+    return "".join(character for character in answer if character not in " -'\".״")
+
+def count(answer):
+    return len(strip_known(answer))
+
+if __name__ == "__main__":
+    print(count(input("Answer: ")))
+```
+
+The helper has to:
+- **Have `strip_known(answer)`, which returns the characters that it keeps as one string,** in order. A list won't do, so join one with `"".join(kept)`.
+- **Have `count(answer)`, which returns an `int` of 0 or more,** and not a float or a string.
+- **Answer for every answer, without raising an exception.** Both functions get it as a string, as it was typed, with any points and invisible marks. The program waits for as long as they take.
+- **Load in Python 3.11 or later without asking for input, reading the command line or exiting.** Put any such code under `if __name__ == "__main__":`, which the program doesn't run. The two functions can't do those things either. What it prints goes to standard error, and not into a report.
+- **Use only Python's standard library and the files from step 2.** It has to open such a file beside itself, as `Path(__file__).with_name("marks.txt")` does, and not in the current folder. It runs in a sandbox, so it can't write files, run other programs or use the network. To use another package, see `stet doc FOREIGN`.
+
+A helper that fails as it loads fails the build, and one that exits then stops every command with code 2. If a function is missing, raises an exception or returns anything else, the build passes, but `check` or `grid` stops with code 101, and that puzzle and the later ones go unchecked.
+
+The project's tests expect the stand-in's counts, so `stet test` and `stet release` may fail with hers. `stet build` doesn't run them.
+
 ## What's proved
 Of converting an answer:
 - Adding vowel points never changes its squares or word lengths, or whether it's accepted, also where it has initials.
@@ -140,4 +170,5 @@ Of the commands, unless output is lost:
 - Which answers are cut off from the rest, and what the blank grid shows.
 - How a report shows a file's name, on generated names.
 - The wording and order of the reports. The whole output of `check`, and all that `grid` adds to it, are compared with separate models' on generated puzzles, with and without `--brief`.
+- The steps for putting in her own helper, with the one that's shown and with several that can't work.
 - The command line, passing the house and `--brief` to a command and its code to the shell, `convert`'s exit code, and code 3.

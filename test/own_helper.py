@@ -3,14 +3,13 @@
 import re
 import shutil
 import subprocess
-import textwrap
 from pathlib import Path
 
 project = Path(__file__).resolve().parent.parent
 readme = (project / "README.md").read_text(encoding="utf-8")
-shown = re.search(r"^    def strip_known.*\n(?:    .*\n|\n)+", readme, re.MULTILINE)
+shown = re.search(r"```python\n(.*?)```", readme, re.DOTALL)
 assert shown, "README.md doesn't show a helper"
-SAMPLE = textwrap.dedent(shown.group())
+SAMPLE = shown.group(1)
 
 for folder in ["src", "legacy"]:
     shutil.copytree(project / folder, folder)
