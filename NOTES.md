@@ -1,8 +1,5 @@
 # Notes
 
-## Open questions
-- **May `--brief` leave out the spellings that were substituted?** Its ticket gives a sound puzzle just its first line, and any other just the sections that make it need mending. But SPEC.md says that spellings are never substituted without being listed (rule 4), and the ticket doesn't mention them. So for now a brief report keeps `Spellings substituted:`, in its usual place, even for a sound puzzle. A puzzle in which no house spelling is used gets just what the ticket says.
-
 ## Rules that must always hold
 1. Adding vowel points never changes my answer's squares or word lengths, also where it has initials.
 2. A final letter matches its ordinary form at a crossing.
