@@ -315,11 +315,8 @@ proof fn good_shape_has_one_run_per_answer(survey: Survey) {
       any run: Run { is_place_of(puzzle, puzzle[at].entry, run) }
     } by {
       entry = puzzle[at].entry
-      prove recheck.letter_in(entry, entry.start()) is not none
       own = run_of(survey.board, entry)
       no_shortfall_means_whole_run(survey.board, at, own)
-      prove not has_one_letter(puzzle, entry.clue)
-      prove is_place_of(puzzle, entry, own)
     }
   }
 }
