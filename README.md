@@ -71,8 +71,8 @@ Squares that an answer fills are white. A *run* is an unbroken line of them, acr
 
 ## The rules
 - Each letter fills one square, and a final letter is filled as its ordinary form. A ligature fills two.
-- Vowel points, cantillation and invisible characters (direction marks, joiners, soft hyphens and zero-width spaces) take no square, and don't end a word. The same goes for the geresh, gershayim, quotes and single periods, so an abbreviation is one word, apart from the next rule.
-- **A single period ends a word, as a space does, if it has exactly one letter before it and two or more after it.** Each side is counted up to the nearest period, hyphen, word break or end of the answer, before house spellings. Points, abbreviation marks and invisible marks don't count, and a ligature counts as two letters. Spellings are looked up for the words that result. So א.ב.יהושע needs `(2,5)`, while ת.ד. needs `(2)` and בי.בי.סי needs `(6)`. The rule knows no longer abbreviation, so פרופ.כהן is one word unless a space is typed after the period.
+- Vowel points, cantillation and invisible characters (direction marks, joiners, soft hyphens and zero-width spaces) take no square, and don't end a word. The same goes for the geresh, gershayim, quotes and most single periods, so an abbreviation is one word.
+- **A single period ends a word, as a space does, if it has exactly one letter before it and two or more after it.** Each side is counted up to the nearest period, hyphen, word break or end of the answer, before house spellings. Points, abbreviation marks and invisible marks don't count, and a ligature counts as two letters. Spellings are looked up for the words that result. So א.ב.יהושע needs `(2,5)`, while ת.ד. needs `(2)` and בי.בי.סי needs `(6)`. The rule's limit is that it only knows initials, so פרופ.כהן is still one word, unless a space is typed after the period.
 - Spaces, `, ; : ! ? …`, two or more periods in a row, the paseq and the sof pasuq end a word. So does a maqaf, a hyphen or a dash. If the house joins at those, words with only hyphens between them share one length in the hint, and nothing else changes.
 - Anything else, such as a digit or a Latin letter, is refused.
 
@@ -113,7 +113,7 @@ The helper has to:
 - **Load in Python 3.11 or later without asking for input, reading the command line or exiting.** Put any such code under `if __name__ == "__main__":`, which the program doesn't run. The two functions can't do those things either. What it prints goes to standard error, and not into a report.
 - **Use only Python's standard library and the files from step 2.** It has to open such a file beside itself, as `Path(__file__).with_name("marks.txt")` does, and not in the current folder. It runs in a sandbox, so it can't write files, run other programs or use the network. To use another package, see `stet doc FOREIGN`.
 
-A helper that fails as it loads fails the build, and one that exits then stops every command with code 2. If a function is missing, raises an exception or returns anything else, the build passes, but `check` or `grid` stops with code 101, and that puzzle and the later ones go unchecked.
+A helper that asks for input or raises an exception as it loads fails the build. One that exits as it loads may build, and then every command stops with code 2. If a function is missing, raises an exception or returns anything else, the build passes, but `check` or `grid` stops with code 101, and that puzzle and the later ones go unchecked.
 
 The project's tests expect the stand-in's counts, so `stet test` and `stet release` may fail with hers. `stet build` doesn't run them.
 
