@@ -37,7 +37,7 @@ Build it with `stet build`, which needs Python 3.11 or later and a C compiler. T
         ‏_ # # _‏
         ‏3 _ _ _‏
 
-Each command takes several arguments, and never changes a file. The exit code is 0 if all is well, 1 for a wrong hint, a real clash or, under `grid`, a shape fault, 2 for input that's refused, and 3 if output was lost. The old helper's false alarms don't fail a puzzle. `check` doesn't look at the shape, so a puzzle that it calls sound may still have answers that touch, or one that crosses nothing.
+Each command takes several arguments, and never changes a file. The exit code is 0 if all is well, 1 for a wrong hint, a real clash or, under `grid`, a shape fault, 2 for input that's refused, and 3 if output was lost. A puzzle that's refused doesn't stop the others. A hint whose lengths are in reverse order is wrong, and is marked as reversed. The old helper's false alarms don't fail a puzzle. `check` doesn't look at the shape, so a puzzle that it calls sound may still have answers that touch, or one that crosses nothing.
 
 ## A brief report
 With `--brief`, which goes wherever `--house` may, `check` and `grid` leave out the old helper's false alarms, which are the false clashes and the right hints that it disputes.
@@ -65,7 +65,7 @@ Squares that an answer fills are white. A *run* is an unbroken line of them, acr
 2. **Runs with no clue,** which have two or more squares and no answer of their direction.
 3. **Answers cut off from the rest.** White squares that share a side are in one piece. The main piece has the most squares, and a tie goes to the one that starts first in reading order, which is row by row from the top, each from column 1.
 4. **Answers of one letter,** which fill just one square after house spellings. They're listed even if another section has them too. `check` and `convert` accept them.
-5. **Wrong clue numbers.** The squares where answers start are numbered from 1 in reading order. These are only listed once the other four are mended, since that shifts the numbers.
+5. **Wrong clue numbers.** The squares where answers start are numbered from 1 in reading order. These are only listed once the other four are mended, since that shifts the numbers. A wrong hint or a clash doesn't hold them back.
 
 `Grid:` shows each square's letter, `#` if it's black, or `?` if it has a real clash. Only a sound puzzle also gets `Blank grid:`, with its clue numbers, and `_` in the other white squares. Each row is between two invisible right-to-left marks, which keep column 1 on the right.
 
@@ -79,7 +79,7 @@ Squares that an answer fills are white. A *run* is an unbroken line of them, acr
 ## The files
 Both kinds are UTF-8 text, in which blank lines and lines that start with `#` are skipped.
 
-**A house file** is optional, and samples/house.txt is one. A line is `hyphens split` (the default), `hyphens join`, or `spelling WRITTEN = USED`, which fills the second word wherever an answer has the first. In both houses it's looked up for each part between hyphens, and never matches across one.
+**A house file** is optional, and samples/house.txt is one. No spelling is built in. A line is `hyphens split` (the default), `hyphens join`, or `spelling WRITTEN = USED`, which fills the second word wherever an answer has the first. In both houses it's looked up for each part between hyphens, and never matches across one.
 
 **A puzzle** has a line for each answer, as samples/puzzle.txt does:
 
