@@ -1,43 +1,22 @@
-// These tests run the real main on a simulated machine.
+// Tests the command line, by running the real main on a simulated machine. The tests of each
+// command are in command_tests/, and share the helpers here.
 import server/scenarios { CommandResult, run_command, start_command, write_file }
 import ./model
 import ./shape_model
 
-fn with_tool(scene: fn()) { scenarios.run(main, autostart: false, scene) }
+pub fn with_tool(scene: fn()) { scenarios.run(main, autostart: false, scene) }
 
-fn lines(each_line: [Str]) -> Text { each_line.map(line => "{line}\n").join("") }
+pub fn lines(each_line: [Str]) -> Text { each_line.map(line => "{line}\n").join("") }
 
-test "convert shows an answer's squares and word lengths" with scenarios {
-  with_tool(() => {
-    expect run_command("convert עֵץ־חַיִּים") == CommandResult {
-      stdout: lines(["answer: עֵץ־חַיִּים", "squares: ע צ ח י י מ", "lengths: (2,4)"]),
-    }
-  })
-}
+// A row of a drawing, as a report prints it.
+pub fn row(squares: Str) -> Text { "    \u{200f}{squares}\u{200f}" }
 
-test "convert refuses what it doesn't know, and shows the other answers" with scenarios {
-  with_tool(() => {
-    expect run_command("convert ערוץ2 \u{202b}ים") == CommandResult {
-      exit_code: 2,
-      stdout: lines(["answer: ים", "squares: י מ", "lengths: (2)"]),
-      stderr: "squares: answer 1: U+0032 (2) isn't a Hebrew letter, a point or a known mark\n",
-    }
-  })
-}
-
-test "convert lists each spelling that it substitutes" with scenarios {
-  with_tool(() => {
-    write_file("house", "hyphens join\nspelling אמא = אימא")
-    expect run_command("--house house convert אִמָּא,אי־שם") == CommandResult {
-      stdout: lines([
-        "answer: אִמָּא,אי־שם",
-        "squares: א י מ א א י ש מ",
-        "lengths: (4,4)",
-        "spelling: אמא is filled as אימא",
-      ]),
-    }
-  })
-}
+pub const joining_house = """
+  hyphens join
+  spelling שלחן = שולחן
+  spelling אמא = אימא
+  spelling כלבו = כולבו
+  """
 
 test "nothing is converted without the house file that was asked for" with scenarios {
   with_tool(() => {
@@ -203,25 +182,6 @@ test "initials don't run into the name, with or without a space" with scenarios 
   })
 }
 
-test "a single period ends a word only between one letter and two or more" with scenarios {
-  with_tool(() => {
-    (answer, squares, lengths) = each(
-      ("א.ב.יהושע", "א ב י ה ו ש ע", "(2,5)"),
-      ("ג׳.ק.רולינג", "ג ק ר ו ל י נ ג", "(2,6)"),
-      ("ש.בֶּן-ציון", "ש ב נ צ י ו נ", "(1,2,4)"),
-      ("י.ל.פֶּרֶץ", "י ל פ ר צ", "(2,3)"),
-      ("ת.ד.", "ת ד", "(2)"),
-      ("בי.בי.סי", "ב י ב י ס י", "(6)"),
-      ("פרופ.כהן", "פ ר ו פ כ ה נ", "(7)"),
-      ("ה׳", "ה", "(1)"),
-    )
-
-    expect run_command("convert {answer}") == CommandResult {
-      stdout: lines(["answer: {answer}", "squares: {squares}", "lengths: {lengths}"]),
-    }
-  })
-}
-
 test "the name after an initial has its own spelling, and isn't joined to it" with scenarios {
   with_tool(() => {
     write_file("house.txt", "hyphens join\nspelling גרדון = גורדון\n")
@@ -231,54 +191,6 @@ test "the name after an initial has its own spelling, and isn't joined to it" wi
         "p.txt is sound: 2 answers checked",
         "  Spellings substituted:",
         "    1 across: גרדונ is filled as גורדונ",
-      ]),
-    }
-  })
-}
-
-const joining_house = """
-  hyphens join
-  spelling שלחן = שולחן
-  spelling אמא = אימא
-  spelling כלבו = כולבו
-  """
-
-test "each part of a joined phrase is respelled and listed, in reading order" with scenarios {
-  with_tool(() => {
-    write_file("house", joining_house)
-    expect run_command("--house house convert שלחן־ערוך") == CommandResult {
-      stdout: lines([
-        "answer: שלחן־ערוך",
-        "squares: ש ו ל ח נ ע ר ו כ",
-        "lengths: (9)",
-        "spelling: שלחנ is filled as שולחנ",
-      ]),
-    }
-
-    expect run_command("--house house convert 'שֻׁלְחַן־אִמָּא שֶׁלִּי'") == CommandResult {
-      stdout: lines([
-        "answer: שֻׁלְחַן־אִמָּא שֶׁלִּי",
-        "squares: ש ו ל ח נ א י מ א ש ל י",
-        "lengths: (9,3)",
-        "spelling: שלחנ is filled as שולחנ",
-        "spelling: אמא is filled as אימא",
-      ]),
-    }
-  })
-}
-
-test "a spelling doesn't match across a hyphen, even in a house that joins" with scenarios {
-  with_tool(() => {
-    write_file("house", joining_house)
-    expect run_command("--house house convert כל־בו כלבו") == CommandResult {
-      stdout: lines([
-        "answer: כל־בו",
-        "squares: כ ל ב ו",
-        "lengths: (4)",
-        "answer: כלבו",
-        "squares: כ ו ל ב ו",
-        "lengths: (5)",
-        "spelling: כלבו is filled as כולבו",
       ]),
     }
   })
@@ -473,8 +385,6 @@ test "check's whole report matches a simple model" (drafts: model.Drafts, joins:
       == CommandResult { exit_code: expected.exit_code, stdout: expected.brief_report }
   })
 }
-
-fn row(squares: Str) -> Text { "    \u{200f}{squares}\u{200f}" }
 
 test "grid refuses a puzzle that's too big to draw, and still checks the others" with scenarios {
   with_tool(() => {
