@@ -1,4 +1,4 @@
-// A slow and obvious version of what `grid` adds to `check`, for main.tests to compare with. It
+// A slow and obvious version of what `grid` adds to `check`, for grid.tests to compare with. It
 // calls nothing of the program's. Answers that are placed at random are hardly ever sound, so a
 // puzzle starts as the runs of a pattern, rightly numbered, and then gets a few slips.
 

@@ -1,4 +1,4 @@
-// A slow and obvious version of `check`, for main.tests to compare with. It calls nothing of the
+// A slow and obvious version of `check`, for check.tests to compare with. It calls nothing of the
 // program's. A puzzle is built from fragments whose squares are written out by hand, and each
 // square of a small grid is looked at in turn.
 
