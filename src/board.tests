@@ -1,5 +1,5 @@
 import ./house
-import ./samples { puzzle_of }
+import ./fixtures { puzzle_of }
 
 fn content(board: Board, row: Int, column: Int) -> Content { board.at(Square { row, column }) }
 

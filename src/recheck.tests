@@ -1,13 +1,7 @@
-import ./house { House }
-import ./old_helper { OldHelper }
-
-fn counted(file: Str) -> List<Counted> {
-  puzzles.parse(file, House {})
-    .map(entry => Counted { entry, old_count: OldHelper.count(entry.typed) })
-}
+import ./fixtures { puzzle_of }
 
 fn verdict(hint_and_answer: Str) -> HintVerdict {
-  hint_verdict(counted("1 across 1 1 {hint_and_answer}")[0])
+  hint_verdict(puzzle_of(["1 across 1 1 {hint_and_answer}"])[0])
 }
 
 test "a hint is judged by the new rules, and compared with the old helper's total" {
@@ -19,13 +13,12 @@ test "a hint is judged by the new rules, and compared with the old helper's tota
 
 test "each final letter crosses its ordinary form, which the old helper calls a clash" {
   (final, ordinary) = each(('ך', 'כ'), ('ם', 'מ'), ('ן', 'נ'), ('ף', 'פ'), ('ץ', 'צ'))
-  found = compare(counted("1 across 1 1 (2) א{final}\n2 down 1 2 (2) {ordinary}ל"))
+  found = compare(puzzle_of(["1 across 1 1 (2) א{final}", "2 down 1 2 (2) {ordinary}ל"]))
   expect found.false_clashes.size == 1 and not found.has_faults()
 }
 
 test "a house spelling can expose a clash, and then the puzzle fails though its hints are right" {
-  entries =
-    puzzles.parse("1 across 1 1 (4) אמא\n2 down 1 2 (2) מה", house.parse("spelling אמא = אימא"))
-  found = compare(entries.map(entry => Counted { entry, old_count: OldHelper.count(entry.typed) }))
+  rules = house.parse("spelling אמא = אימא")
+  found = compare(puzzle_of(["1 across 1 1 (4) אמא", "2 down 1 2 (2) מה"], rules))
   expect found.exposed_clashes.size == 1 and found.has_faults()
 }

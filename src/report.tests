@@ -1,4 +1,5 @@
-import ./house { House }
+import ./fixtures { puzzle_of }
+import ./house
 import ./old_helper { OldCount }
 
 test "convert lists a spelling each time that it's used, in reading order" {
@@ -20,11 +21,9 @@ test "the faults are worded the same, whatever the old helper says" (
   down: OldCount,
   detail: Detail,
 ) {
-  entries = puzzles.parse("1 across 2 3 (2) ים\n2 down 1 4 (3) אב", House {})
-  puzzle = [
-    Counted { entry: entries[0], old_count: across },
-    Counted { entry: entries[1], old_count: down },
-  ]
+  var puzzle = puzzle_of(["1 across 2 3 (2) ים", "2 down 1 4 (3) אב"])
+  puzzle[0].old_count = across
+  puzzle[1].old_count = down
   lines = findings("p", recheck.compare(puzzle), detail)
   expect lines[..2] == ["p needs mending: 2 answers checked", "  Wrong length hints:"]
   expect lines[2].starts_with("    2 down has (3) but needs (2), and the old helper ")
