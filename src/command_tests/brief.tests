@@ -162,13 +162,14 @@ test "a brief report has each kind of shape fault, and then the grid" with scena
       "2 across 1 3 (2) בן",
       "3 across 2 1 (2) גן",
       "4 across 4 1 (2) דג",
+      "5 down 1 4 (1) ן",
     ]))
 
     write_file("b.txt", lines(["1 across 1 1 (4) שלום", "5 down 1 4 (3) מים"]))
     expect run_command("--brief grid a.txt b.txt") == CommandResult {
       exit_code: 1,
       stdout: lines([
-        "a.txt needs mending: 4 answers checked",
+        "a.txt needs mending: 5 answers checked",
         "  Answers that fall short of their run:",
         "    1 across fills 2 of 4 squares",
         "    2 across fills 2 of 4 squares",
@@ -177,6 +178,8 @@ test "a brief report has each kind of shape fault, and then the grid" with scena
         "    row 1, column 2: 2 squares down",
         "  Answers cut off from the rest:",
         "    4 across",
+        "  Answers of one letter:",
+        "    5 down",
         "  Grid:",
         row("א מ ב נ"),
         row("ג נ # #"),
