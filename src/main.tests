@@ -29,6 +29,17 @@ test "nothing is converted without the house file that was asked for" with scena
   })
 }
 
+test "nothing is checked with a house file whose spellings contradict" with scenarios {
+  with_tool(() => {
+    write_file("house", lines(["spelling דבר = דיבר", "spelling דָּבָר = דובר"]))
+    write_file("p", "1 across 1 1 (3) בית\n")
+    expect run_command("--house house check p") == CommandResult {
+      exit_code: 2,
+      stderr: "squares: house: line 2: this contradicts an earlier line\n",
+    }
+  })
+}
+
 test "a second house file is refused, and doesn't quietly replace the first" with scenarios {
   with_tool(() => {
     write_file("spellings", "spelling אמא = אימא")

@@ -67,6 +67,38 @@ test "check lists each kind of clash, and false ones alone don't fail a puzzle" 
   })
 }
 
+test "a report with every section has them in order" with scenarios {
+  with_tool(() => {
+    write_file("house", "spelling אמא = אימא\n")
+    write_file("p.txt", lines([
+      "1 across 1 1 (5) ג\u{5f3}ירפה",
+      "1 down 1 1 (2) דג",
+      "2 down 1 2 (2) יד",
+      "3 down 1 4 (2) רב",
+      "4 across 5 1 (3) אמא",
+    ]))
+
+    expect run_command("--house house check p.txt") == CommandResult {
+      exit_code: 1,
+      stdout: lines([
+        "p.txt needs mending: 5 answers checked",
+        "  Wrong length hints:",
+        "    4 across has (3) but needs (4), and the old helper missed it: אמא",
+        "  Newly exposed clashes:",
+        "    row 1, column 4: 1 across has פ but 3 down has ר",
+        "  Clashes that the old helper also sees:",
+        "    row 1, column 1: 1 across has ג but 1 down has ד",
+        "  False clashes, which only the old helper sees:",
+        "    row 1, column 2: 1 across has U+05F3 but 2 down has י",
+        "  Right hints that the old helper disputes:",
+        "    1 across has (5), but the old helper counts 6: ג\u{5f3}ירפה",
+        "  Spellings substituted:",
+        "    4 across: אמא is filled as אימא",
+      ]),
+    }
+  })
+}
+
 test "direction marks reach the old helper, but not the report" with scenarios {
   with_tool(() => {
     write_file("p\u{202e}", "1 across 1 1 (2) \u{202e}ים\n2 across 3 1 (4) א\u{202e}ם")
@@ -113,6 +145,25 @@ test "a puzzle that can't be read doesn't stop the others, and decides the exit 
         "squares: bad: line 2: the direction has to be across or down",
         "squares: lost: no such file or folder",
         "squares: old: it isn't UTF-8 text",
+      ]),
+    }
+  })
+}
+
+test "a repeated clue or an empty puzzle is refused, and one that's all in Hebrew is read"
+    with scenarios {
+  with_tool(() => {
+    write_file("house", "spelling אמא = אימא\n")
+    write_file("twice", lines(["1 across 1 1 (2) ים", "1 מאוזן 3 1 (2) אם"]))
+    write_file("empty", "# January\n")
+    write_file("p", "\u{feff}# ינואר\r1 מאוזן 1 1 ככתוב (3) אמא\u{2028}2 מאונך 1 2 (2) מה\r\n")
+    expect run_command("--house house check twice empty lost p") == CommandResult {
+      exit_code: 2,
+      stdout: "p is sound: 2 answers checked\n",
+      stderr: lines([
+        "squares: twice: line 2: an earlier line has the same clue number and direction",
+        "squares: empty: the puzzle has no answers",
+        "squares: lost: no such file or folder",
       ]),
     }
   })

@@ -38,6 +38,33 @@ test "a single period ends a word only between one letter and two or more" with 
   })
 }
 
+test "convert reads ellipses, ligatures and invisible marks, on both sides of a refusal"
+    with scenarios {
+  with_tool(() => {
+    expect run_command(
+      "convert אם...אז 'ערוץ 2' \u{5f0}ילון \u{202b}בית\u{ad}ספר\u{202c} ש.\u{5f0}"
+    )
+      == CommandResult {
+        exit_code: 2,
+        stdout: lines([
+          "answer: אם...אז",
+          "squares: א מ א ז",
+          "lengths: (2,2)",
+          "answer: \u{5f0}ילון",
+          "squares: ו ו י ל ו נ",
+          "lengths: (6)",
+          "answer: בית\u{ad}ספר",
+          "squares: ב י ת ס פ ר",
+          "lengths: (6)",
+          "answer: ש.\u{5f0}",
+          "squares: ש ו ו",
+          "lengths: (1,2)",
+        ]),
+        stderr: "squares: answer 2: U+0032 (2) isn't a Hebrew letter, a point or a known mark\n",
+      }
+  })
+}
+
 test "convert lists each spelling that it substitutes" with scenarios {
   with_tool(() => {
     write_file("house", "hyphens join\nspelling אמא = אימא")
@@ -88,6 +115,28 @@ test "a spelling doesn't match across a hyphen, even in a house that joins" with
         "squares: כ ו ל ב ו",
         "lengths: (5)",
         "spelling: כלבו is filled as כולבו",
+      ]),
+    }
+  })
+}
+
+test "a spelling is applied once and to whole words, and a hyphen with spaces joins nothing"
+    with scenarios {
+  with_tool(() => {
+    write_file("house", lines(["hyphens join", "spelling אמא = אימא", "spelling אימא = אמא"]))
+    expect run_command("--house house convert 'אמא אימא' לאמא 'אי - שם'") == CommandResult {
+      stdout: lines([
+        "answer: אמא אימא",
+        "squares: א י מ א א מ א",
+        "lengths: (4,3)",
+        "spelling: אמא is filled as אימא",
+        "spelling: אימא is filled as אמא",
+        "answer: לאמא",
+        "squares: ל א מ א",
+        "lengths: (4)",
+        "answer: אי - שם",
+        "squares: א י ש מ",
+        "lengths: (2,2)",
       ]),
     }
   })

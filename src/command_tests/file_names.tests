@@ -7,6 +7,8 @@ table NamePiece  | typed: Str     | shown: Str {
   letter         | "ת"            | "ת"
   point          | "\u{5b8}"      | "\u{5b8}"
   space          | " "            | " "
+  tab            | "\t"           | " "
+  no_break_space | "\u{a0}"       | " "
   joiner         | "\u{200d}"     | "\u{200d}"
   line_feed      | "\n"           | `\x0a`
   escape         | "\u{1b}"       | `\x1b`
@@ -46,6 +48,15 @@ test "a report names a file as her folder shows it, without direction marks" wit
         row("1 _ _"),
       ]),
     }
+  })
+}
+
+test "a name's tab is shown as a space, and its other control characters as escapes"
+    with scenarios {
+  with_tool(() => {
+    write_file("\u{200f}א\tב\u{1b}.txt", "1 across 1 1 (3) בית\n")
+    expect run_command("check '\u{200f}א\tב\u{1b}.txt'")
+      == CommandResult { stdout: "א ב\\x1b.txt is sound: 1 answer checked\n" }
   })
 }
 

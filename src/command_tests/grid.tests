@@ -31,6 +31,27 @@ test "a sound puzzle gets its grid and a blank one, despite a false clash" with 
   })
 }
 
+test "the drawings start at the corner, even if no answer does" with scenarios {
+  with_tool(() => {
+    write_file("p.txt", lines(["1 down 2 3 (3) בית", "2 across 4 2 (3) סתו"]))
+    expect run_command("grid p.txt") == CommandResult {
+      stdout: lines([
+        "p.txt is sound: 2 answers checked",
+        "  Grid:",
+        row("# # # #"),
+        row("# # ב #"),
+        row("# # י #"),
+        row("# ס ת ו"),
+        "  Blank grid:",
+        row("# # # #"),
+        row("# # 1 #"),
+        row("# # _ #"),
+        row("# 2 _ _"),
+      ]),
+    }
+  })
+}
+
 test "a real clash is drawn as a question mark, and a false one as its letter" with scenarios {
   with_tool(() => {
     write_file("p", lines([
