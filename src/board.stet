@@ -65,7 +65,7 @@ fn write_in(edit white: Map<Square, Content>, entry: Entry) {
 
   for at, letter in entry.answer.squares {
     invariant every square: Square {
-      is_done = square.row - entry.row + square.column - entry.column < at
+      is_done = square.row - entry.start.row + square.column - entry.start.column < at
       added = if is_done { recheck.letter_in(entry, square) } else { none }
       white.get(square) == overlaid((old white).get(square), added)
     }

@@ -18,8 +18,10 @@ pub proof fn a_final_letter_matches_its_ordinary_form(
     or (down == puzzle[clash.first].entry and across == puzzle[clash.second].entry)
   require across.clue.direction == :across and is_typed_letter(across, across_at, rules)
   require down.clue.direction == :down and is_typed_letter(down, down_at, rules)
-  require clash.square.row == across.row == down.row + squares_before(down, down_at)
-  require clash.square.column == down.column == across.column + squares_before(across, across_at)
+  require clash.square.row == across.start.row == down.start.row + squares_before(down, down_at)
+  require clash.square.column
+    == down.start.column
+    == across.start.column + squares_before(across, across_at)
   claim is_real_clash(puzzle, clash)
     == (words.ordinary_form(across.typed.char_list()[across_at])
       != words.ordinary_form(down.typed.char_list()[down_at]))
@@ -72,8 +74,7 @@ spec fn is_retyping(a: Entry, b: Entry, rules: House) -> Bool {
     and puzzles.follows_house(b, rules)
     and words.bare(a.typed.char_list()) == words.bare(b.typed.char_list())
     and a.clue == b.clue
-    and a.row == b.row
-    and a.column == b.column
+    and a.start == b.start
     and a.hint == b.hint
     and a.is_as_written == b.is_as_written
 }

@@ -1,14 +1,19 @@
 // Lays answers in a Hebrew grid, whose rows count from the top and columns from the right.
 
-// A number in a puzzle file. The limit only keeps sums from overflowing.
-pub type Number = Int where 1 <= it <= 1_000_000_000
+const max_number = 1_000_000_000  // This limit only keeps sums from overflowing.
+
+// A number in a puzzle file.
+pub type Number = Int where 1 <= it <= max_number
 
 pub type Direction = across | down
 pub data Square { row: Int, column: Int }
 
+// The square of an answer's first letter, as a puzzle file gives it.
+pub type Start = Square where 1 <= it.row <= max_number and 1 <= it.column <= max_number
+
 // An answer in the grid. Its contents are Chars and not Letters, because the old helper puts final
 // forms and points in squares too.
-pub data Placed { row: Number, column: Number, direction: Direction, contents: List<Char> }
+pub data Placed { start: Start, direction: Direction, contents: List<Char> }
 
 // A square in which two answers put different things. The answers are given by their positions.
 pub data Clash { first: Size, second: Size, square: Square }
@@ -21,15 +26,19 @@ pub fn Square.moved(self, direction: Direction, steps: Int) -> Square {
   }
 }
 
+// The inverse of `moved`. It's none if the other square isn't in line with this one.
+pub fn Square.steps_to(self, direction: Direction, other: Square) -> Int? {
+  match direction {
+    :across => if other.row == @row { other.column - @column } else { none }
+    :down => if other.column == @column { other.row - @row } else { none }
+  }
+}
+
 // Returns what the answer puts in the square, or none if it doesn't pass through it.
 pub fn Placed.at(self, square: Square) -> Char? {
   claim result == held(self, square)
 
-  if square.row < @row or square.column < @column { return none }
-  match @direction {
-    :across => if square.row == @row { @contents.get(square.column - @column) } else { none }
-    :down => if square.column == @column { @contents.get(square.row - @row) } else { none }
-  }
+  @contents.get(try @start.steps_to(@direction, square))
 }
 
 // Trying every pair is quick enough, since even a giant crossword has only hundreds of answers.
@@ -72,11 +81,7 @@ fn disputed_squares(a: Placed, b: Placed) -> List<Square> {
 
   var found = List<Square>()
   for step, content in a.contents {
-    square = match a.direction {
-      :across => Square { row: a.row, column: a.column + step }
-      :down => Square { row: a.row + step, column: a.column }
-    }
-
+    square = a.start.moved(a.direction, step)
     if b.at(square) is some(other) and other != content { found.push(square) }
   }
 
@@ -93,8 +98,8 @@ spec fn is_disputed(a: Placed, b: Placed, square: Square) -> Bool {
 }
 
 pub spec fn held(answer: Placed, square: Square) -> Char? {
-  below = square.row - answer.row
-  leftward = square.column - answer.column
+  below = square.row - answer.start.row
+  leftward = square.column - answer.start.column
   (along, aside) = if answer.direction == :across { (leftward, below) } else { (below, leftward) }
   if aside == 0 and 0 <= along < answer.contents.size { answer.contents[along] } else { none }
 }

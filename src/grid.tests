@@ -1,5 +1,5 @@
 fn place(direction: Direction, row: Number, column: Number, text: Str) -> Placed {
-  Placed { row, column, direction, contents: text.char_list() }
+  Placed { start: Square { row, column }, direction, contents: text.char_list() }
 }
 
 fn clash_at(first: Size, second: Size, row: Int, column: Int) -> Clash {

@@ -3,7 +3,7 @@
 //     CLUE DIRECTION ROW COLUMN [as-written] (HINT) ANSWER
 import unicode
 import ./answers { Answer }
-import ./grid { Direction, Number, Square }
+import ./grid { Direction, Number, Square, Start }
 import ./house { House }
 import ./letters
 import ./lines
@@ -15,18 +15,15 @@ pub fn Clue.label(self) -> Text { "{@number} {@direction.name}" }
 
 pub data Entry {
   clue: Clue,
-  row: Number,
-  column: Number,
+  start: Start,
   hint: List<Number>,
   typed: Text,          // with any invisible marks, since the old helper counts those
   is_as_written: Bool,  // whether the house spellings are kept off it
   answer: Answer,
 }
 
-pub fn Entry.start(self) -> Square { Square { row: @row, column: @column } }
-
 // The square of the answer's letter at this position, counting from 0.
-pub fn Entry.square(self, at: Int) -> Square { @start().moved(@clue.direction, at) }
+pub fn Entry.square(self, at: Int) -> Square { @start.moved(@clue.direction, at) }
 
 pub type Problem =
   | bad_shape
@@ -92,8 +89,7 @@ fn parse_entry(line: Str, rules: House) -> Entry {
   answer = convert(typed, rules, is_as_written) catch e { fail Problem.bad_answer(e) }
   Entry {
     clue: Clue { number: parse_number(number), direction: parse_direction(direction) },
-    row: parse_number(row),
-    column: parse_number(column),
+    start: Square { row: parse_number(row), column: parse_number(column) },
     hint: parse_hint(hint),
     typed,
     is_as_written,
@@ -160,8 +156,8 @@ spec fn is_saved_as(entry: Entry, line: Str) -> Bool {
   fields.size == (if entry.is_as_written { 5 } else { 4 })
     and fields[0].parse_digits(10) == entry.clue.number
     and (fields[1] == "across" or fields[1] == "מאוזן") == (entry.clue.direction == :across)
-    and fields[2].parse_digits(10) == entry.row
-    and fields[3].parse_digits(10) == entry.column
+    and fields[2].parse_digits(10) == entry.start.row
+    and fields[3].parse_digits(10) == entry.start.column
     and is_hint(entry.hint, hint)
     and entry.typed == unicode.trim(tail)
 }

@@ -4,8 +4,7 @@ test "a line gives the clue, its place, its hint and its answer" {
   expect read("# January\n\n12 down 3 7 (2, 4) תל אביב \n") == [
     Entry {
       clue: Clue { number: 12, direction: :down },
-      row: 3,
-      column: 7,
+      start: Square { row: 3, column: 7 },
       hint: [2, 4],
       typed: "תל אביב",
       is_as_written: false,

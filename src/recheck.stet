@@ -52,7 +52,7 @@ pub fn Counted.by_old_helper(self) -> Placed {
 }
 
 fn Counted.placed_as(self, take contents: List<Char>) -> Placed {
-  Placed { row: @entry.row, column: @entry.column, direction: @entry.clue.direction, contents }
+  Placed { start: @entry.start, direction: @entry.clue.direction, contents }
 }
 
 pub type Findings {
@@ -132,8 +132,8 @@ spec fn content_in(entry: Entry, contents: [Char], square: Square) -> Char? {
 // How far the square is from the entry's first letter, if it's in the entry's row or column.
 spec fn steps_to(entry: Entry, square: Square) -> Int? {
   match entry.clue.direction {
-    :across if square.row == entry.row => square.column - entry.column
-    :down if square.column == entry.column => square.row - entry.row
+    :across if square.row == entry.start.row => square.column - entry.start.column
+    :down if square.column == entry.start.column => square.row - entry.start.row
     else => none
   }
 }

@@ -81,16 +81,16 @@ pub fn Survey.has_faults(self) -> Bool {
 }
 
 fn run_of(laid: Board, entry: Entry) -> Run {
-  require laid.is_white(entry.start())
+  require laid.is_white(entry.start)
   claim every run: Run {
     (runs.is_run(laid.puzzle, run) and lies_in(entry, run)) == (run == result)
   }
 
-  found = runs.through(laid, entry.start(), entry.clue.direction)
+  found = runs.through(laid, entry.start, entry.clue.direction)
   prove every run: Run {
     if runs.is_run(laid.puzzle, run) and lies_in(entry, run) { run == found }
   } by {
-    runs.runs_never_overlap(laid, run, found, entry.start())
+    runs.runs_never_overlap(laid, run, found, entry.start)
   }
 
   found
@@ -119,7 +119,7 @@ fn runs_with_no_clue(laid: Board) -> List<Run> {
 fn outside_main_piece(laid: Board) -> List<Clue> {
   piece = main_piece(laid)
   laid.puzzle
-    .filter(counted => not piece.has(counted.entry.start()))
+    .filter(counted => not piece.has(counted.entry.start))
     .map(counted => counted.entry.clue)
 }
 
@@ -154,7 +154,7 @@ fn one_letter_answers(laid: Board) -> List<Clue> {
 fn number_squares(laid: Board) -> Map<Square, Int> {
   claim is_numbering(laid.puzzle, result)
 
-  starts = Set.of(laid.puzzle.map(counted => counted.entry.start()))
+  starts = Set.of(laid.puzzle.map(counted => counted.entry.start))
   var numbers = Map<Square, Int>()
   white = laid.white_squares()
   for at, square in white {
@@ -171,13 +171,13 @@ fn number_squares(laid: Board) -> Map<Square, Int> {
 }
 
 fn misnumbered(laid: Board, numbers: Map<Square, Int>) -> List<WrongNumber> {
-  require every counted in laid.puzzle { numbers.has(counted.entry.start()) }
+  require every counted in laid.puzzle { numbers.has(counted.entry.start) }
   claim every wrong: WrongNumber { result.has(wrong) == is_wrong(laid.puzzle, numbers, wrong) }
 
   laid.puzzle
     .map(counted => WrongNumber {
       clue: counted.entry.clue,
-      right_number: numbers[counted.entry.start()],
+      right_number: numbers[counted.entry.start],
     })
     .filter(listed => listed.clue.number != listed.right_number)
 }
@@ -219,14 +219,12 @@ spec fn is_place_of(puzzle: [Counted], entry: Entry, run: Run) -> Bool {
 }
 
 spec fn is_whole_run(entry: Entry, run: Run) -> Bool {
-  entry.row == run.start.row
-    and entry.column == run.start.column
-    and entry.answer.squares.size == run.length
+  entry.start == run.start and entry.answer.squares.size == run.length
 }
 
 // An answer that starts in a run of its own direction is all in it, since its squares are white.
 spec fn lies_in(entry: Entry, run: Run) -> Bool {
-  entry.clue.direction == run.direction and runs.has(run, entry.start())
+  entry.clue.direction == run.direction and runs.has(run, entry.start)
 }
 
 spec fn is_shortfall(puzzle: [Counted], short: Shortfall) -> Bool {
@@ -253,9 +251,7 @@ spec fn has_one_letter(puzzle: [Counted], clue: Clue) -> Bool {
 
 spec fn is_numbering(puzzle: [Counted], numbers: Map<Square, Int>) -> Bool {
   counts_up(numbers) and every square: Square {
-    numbers.has(square) == any counted in puzzle {
-      counted.entry.row == square.row and counted.entry.column == square.column
-    }
+    numbers.has(square) == any counted in puzzle { counted.entry.start == square }
   }
 }
 
@@ -270,7 +266,7 @@ spec fn counts_up(numbers: Map<Square, Int>) -> Bool {
 
 spec fn is_wrong(puzzle: [Counted], numbers: Map<Square, Int>, wrong: WrongNumber) -> Bool {
   wrong.clue.number != wrong.right_number and any counted in puzzle {
-    counted.entry.clue == wrong.clue and numbers.get(counted.entry.start()) == wrong.right_number
+    counted.entry.clue == wrong.clue and numbers.get(counted.entry.start) == wrong.right_number
   }
 }
 
@@ -294,12 +290,12 @@ proof fn good_shape_has_one_answer_per_run(survey: Survey) {
 
     // and two that start together would have the same number, so their directions differ.
     prove every at in 0..puzzle.size {
-      survey.numbers.get(puzzle[at].entry.start()) == puzzle[at].entry.clue.number
+      survey.numbers.get(puzzle[at].entry.start) == puzzle[at].entry.clue.number
     } by {
       entry = puzzle[at].entry
       prove not is_wrong(puzzle, survey.numbers, WrongNumber {
         clue: entry.clue,
-        right_number: survey.numbers[entry.start()],
+        right_number: survey.numbers[entry.start],
       })
     }
   }
