@@ -1,5 +1,6 @@
 // Fills in the grid that's drawn for a puzzle, square by square.
-import ./grid { Clash, Square }
+import ./clashes { Clash }
+import ./geometry { Square }
 import ./letters { Letter }
 import ./puzzles { Clue, Entry }
 import ./recheck { Counted }
@@ -91,7 +92,7 @@ pub fn Board.is_white(self, square: Square) -> Bool {
 pub fn Board.white_squares(self) -> List<Square> {
   claim every square: Square { result.has(square) == is_filled(@puzzle, square) }
   claim every at, square in result {
-    every earlier in 0..at { grid.is_before(result[earlier], square) }
+    every earlier in 0..at { geometry.is_before(result[earlier], square) }
   }
 
   @white.keys().sorted_by(square => (square.row, square.column))

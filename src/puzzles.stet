@@ -3,7 +3,7 @@
 //     CLUE DIRECTION ROW COLUMN [as-written] (HINT) ANSWER
 import unicode
 import ./answers { Answer }
-import ./grid { Direction, Number, Square, Start }
+import ./geometry { Direction, Number, Square, Start }
 import ./house { House }
 import ./letters
 import ./lines

@@ -1,7 +1,8 @@
 // Checks a puzzle by the new rules and by the old helper's counts, and says where they differ.
 part crossings
 
-import ./grid { Clash, Placed, Square }
+import ./clashes { Clash, Placed }
+import ./geometry { Square }
 import ./house { House }
 import ./old_helper { OldCount }
 import ./puzzles { Entry }
@@ -40,13 +41,13 @@ pub fn hint_verdict(counted: Counted) -> HintVerdict {
 }
 
 pub fn Counted.by_new_rules(self) -> Placed {
-  claim every square: Square { grid.held(result, square) == letter_in(@entry, square) }
+  claim every square: Square { clashes.held(result, square) == letter_in(@entry, square) }
 
   @placed_as(@entry.answer.squares)
 }
 
 pub fn Counted.by_old_helper(self) -> Placed {
-  claim every square: Square { grid.held(result, square) == old_content_in(self, square) }
+  claim every square: Square { clashes.held(result, square) == old_content_in(self, square) }
 
   @placed_as(@old_count.kept.char_list())
 }
@@ -74,8 +75,8 @@ pub type Findings {
 pub fn compare(take puzzle: List<Counted>) -> Findings {
   claim result.puzzle == old puzzle
 
-  real = grid.clashes(puzzle.map(counted => counted.by_new_rules()))
-  seen = grid.clashes(puzzle.map(counted => counted.by_old_helper()))
+  real = clashes.among(puzzle.map(counted => counted.by_new_rules()))
+  seen = clashes.among(puzzle.map(counted => counted.by_old_helper()))
   real_set = Set.of(real)
   seen_set = Set.of(seen)
   Findings {

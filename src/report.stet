@@ -6,7 +6,8 @@ part drawings
 
 import ./answers { Answer, Respelling }
 import ./board { Board, Content }
-import ./grid { Clash, Placed, Square }
+import ./clashes { Clash, Placed }
+import ./geometry { Square }
 import ./letters { Letter }
 import ./puzzles { Clue }
 import ./recheck { Counted, Findings }

@@ -1,7 +1,7 @@
 // Checks that a puzzle's answers make a proper crossword.
 import graph
 import ./board { Board }
-import ./grid { Direction, Square }
+import ./geometry { Direction, Square }
 import ./puzzles { Clue, Entry }
 import ./recheck { Counted, Findings }
 import ./runs { Run }
@@ -259,7 +259,7 @@ spec fn is_numbering(puzzle: [Counted], numbers: Map<Square, Int>) -> Bool {
 spec fn counts_up(numbers: Map<Square, Int>) -> Bool {
   every square, number in numbers {
     1 <= number <= numbers.size and every later, higher in numbers {
-      if grid.is_before(square, later) { number < higher }
+      if geometry.is_before(square, later) { number < higher }
     }
   }
 }

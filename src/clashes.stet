@@ -1,15 +1,5 @@
-// Lays answers in a Hebrew grid, whose rows count from the top and columns from the right.
-
-const max_number = 1_000_000_000  // This limit only keeps sums from overflowing.
-
-// A number in a puzzle file.
-pub type Number = Int where 1 <= it <= max_number
-
-pub type Direction = across | down
-pub data Square { row: Int, column: Int }
-
-// The square of an answer's first letter, as a puzzle file gives it.
-pub type Start = Square where 1 <= it.row <= max_number and 1 <= it.column <= max_number
+// Finds the squares in which two answers disagree.
+import ./geometry { Direction, Square, Start }
 
 // An answer in the grid. Its contents are Chars and not Letters, because the old helper puts final
 // forms and points in squares too.
@@ -17,22 +7,6 @@ pub data Placed { start: Start, direction: Direction, contents: List<Char> }
 
 // A square in which two answers put different things. The answers are given by their positions.
 pub data Clash { first: Size, second: Size, square: Square }
-
-// A negative number of steps goes backward.
-pub fn Square.moved(self, direction: Direction, steps: Int) -> Square {
-  match direction {
-    :across => Square { row: @row, column: @column + steps }
-    :down => Square { row: @row + steps, column: @column }
-  }
-}
-
-// The inverse of `moved`. It's none if the other square isn't in line with this one.
-pub fn Square.steps_to(self, direction: Direction, other: Square) -> Int? {
-  match direction {
-    :across => if other.row == @row { other.column - @column } else { none }
-    :down => if other.column == @column { other.row - @row } else { none }
-  }
-}
 
 // Returns what the answer puts in the square, or none if it doesn't pass through it.
 pub fn Placed.at(self, square: Square) -> Char? {
@@ -42,7 +16,7 @@ pub fn Placed.at(self, square: Square) -> Char? {
 }
 
 // Trying every pair is quick enough, since even a giant crossword has only hundreds of answers.
-pub fn clashes(answers: [Placed]) -> List<Clash> {
+pub fn among(answers: [Placed]) -> List<Clash> {
   claim every clash: Clash { result.has(clash) == is_clash(answers, clash) }
 
   var found = List<Clash>()
@@ -59,14 +33,14 @@ pub fn clashes(answers: [Placed]) -> List<Clash> {
             and is_clash(answers, clash))
       }
 
-      found.append(clashes_between(answers, first, second))
+      found.append(between(answers, first, second))
     }
   }
 
   found
 }
 
-fn clashes_between(answers: [Placed], first: Size, second: Size) -> List<Clash> {
+fn between(answers: [Placed], first: Size, second: Size) -> List<Clash> {
   require first < second < answers.size
   claim every clash: Clash {
     result.has(clash)
@@ -102,9 +76,4 @@ pub spec fn held(answer: Placed, square: Square) -> Char? {
   leftward = square.column - answer.start.column
   (along, aside) = if answer.direction == :across { (leftward, below) } else { (below, leftward) }
   if aside == 0 and 0 <= along < answer.contents.size { answer.contents[along] } else { none }
-}
-
-// Reading order is row by row from the top, each from column 1.
-pub spec fn is_before(a: Square, b: Square) -> Bool {
-  a.row < b.row or (a.row == b.row and a.column < b.column)
 }
