@@ -5,14 +5,14 @@ import cli
 import io
 import system
 import ./answers
-import ./board { Board }
+import ./grid/board { Board }
 import ./house { House }
 import ./letters
 import ./old_helper { OldHelper }
 import ./puzzles
 import ./recheck { Counted }
 import ./report { Detail }
-import ./shape
+import ./grid/shape
 
 // Converts Hebrew crossword answers to squares, and rechecks saved puzzles.
 data Options {

@@ -2,17 +2,17 @@
 //
 // A terminal reorders digits and punctuation that follow Hebrew. So in every line but a drawing's,
 // Hebrew is followed only by an English word or the line's end.
-part drawings
+part grid/drawings
 
 import ./answers { Answer, Respelling }
-import ./board { Board, Content }
+import ./grid/board { Board, Content }
 import ./clashes { Clash, Placed }
 import ./geometry { Square }
 import ./letters { Letter }
 import ./puzzles { Clue }
 import ./recheck { Counted, Findings }
-import ./runs { Run }
-import ./shape { Shortfall, Survey, WrongNumber }
+import ./grid/runs { Run }
+import ./grid/shape { Shortfall, Survey, WrongNumber }
 
 pub fn conversion(typed: Str, answer: Answer) -> List<Text> {
   claim every respelling in answer.respellings { result.has(spelling_line(respelling)) }

@@ -1,4 +1,4 @@
-import ./fixtures { puzzle_of }
+import ../fixtures { puzzle_of }
 
 fn survey_of(lines: [Str]) -> Survey { survey(board.lay_out(puzzle_of(lines))) }
 

@@ -1,7 +1,7 @@
 // Finds the runs: unbroken lines of white squares, with a black square or the edge at each end.
 import ./board { Board }
-import ./geometry { Direction, Square }
-import ./recheck { Counted }
+import ../geometry { Direction, Square }
+import ../recheck { Counted }
 
 pub data Run { start: Square, direction: Direction, length: Int }
 

@@ -1,9 +1,9 @@
 // Checks that a puzzle's answers make a proper crossword.
 import graph
 import ./board { Board }
-import ./geometry { Direction, Square }
-import ./puzzles { Clue, Entry }
-import ./recheck { Counted, Findings }
+import ../geometry { Direction, Square }
+import ../puzzles { Clue, Entry }
+import ../recheck { Counted, Findings }
 import ./runs { Run }
 
 pub data Shortfall { clue: Clue, length: Int, run_length: Int }

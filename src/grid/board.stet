@@ -1,9 +1,9 @@
 // Fills in the grid that's drawn for a puzzle, square by square.
-import ./clashes { Clash }
-import ./geometry { Square }
-import ./letters { Letter }
-import ./puzzles { Clue, Entry }
-import ./recheck { Counted }
+import ../clashes { Clash }
+import ../geometry { Square }
+import ../letters { Letter }
+import ../puzzles { Clue, Entry }
+import ../recheck { Counted }
 
 const max_side = 100  // This limit comes from the columnist.
 

@@ -1,5 +1,5 @@
-import ./house
-import ./fixtures { puzzle_of }
+import ../house
+import ../fixtures { puzzle_of }
 
 fn content(board: Board, row: Int, column: Int) -> Content { board.at(Square { row, column }) }
 

@@ -1,4 +1,4 @@
-import ./fixtures { puzzle_of }
+import ../fixtures { puzzle_of }
 
 fn run(direction: Direction, row: Int, column: Int, length: Int) -> Run {
   Run { start: Square { row, column }, direction, length }
