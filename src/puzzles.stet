@@ -26,7 +26,7 @@ pub data Entry {
 pub fn Entry.square(self, at: Int) -> Square { @start.moved(@clue.direction, at) }
 
 pub type Problem =
-  | bad_shape
+  | bad_format
   | bad_hint
   | bad_number
   | bad_direction
@@ -39,7 +39,7 @@ pub Error is Shown {
   fn text(self) -> Text {
     :bad_line(number, problem) = self else return "the puzzle has no answers"
     reason: Text = match problem {
-      :bad_shape => "expected CLUE DIRECTION ROW COLUMN (HINT) ANSWER"
+      :bad_format => "expected CLUE DIRECTION ROW COLUMN (HINT) ANSWER"
       :bad_hint => "a hint has to be numbers with commas or hyphens between them"
       :bad_number => "a clue number, row, column or length has to be from 1 to 1,000,000,000"
       :bad_direction => "the direction has to be across or down"
@@ -74,15 +74,15 @@ fn parse_entry(line: Str, rules: House) -> Entry {
   claim if succeeds { is_saved_as(result, line) }
   claim if succeeds { follows_house(result, rules) }
 
-  (head, some(rest)) = line.cut('(') else fail Problem.bad_shape
-  (hint, some(tail)) = rest.cut(')') else fail Problem.bad_shape
+  (head, some(rest)) = line.cut('(') else fail Problem.bad_format
+  (hint, some(tail)) = rest.cut(')') else fail Problem.bad_format
   place = lines.plain(head)
   fields = place.words().list()
-  [number, direction, row, column, ..] = fields else fail Problem.bad_shape
+  [number, direction, row, column, ..] = fields else fail Problem.bad_format
   is_as_written = match fields[4..] {
     [] => false
     ["as-written" | "ככתוב"] => true
-    else => fail Problem.bad_shape
+    else => fail Problem.bad_format
   }
 
   typed = unicode.trim(tail)

@@ -29,9 +29,9 @@ test "an answer that's marked as written keeps its spelling, but follows the rul
   expect entries.map(entry => entry.answer.lengths) == [[3, 4], [4]]
 }
 
-test "a line of the wrong shape is refused" {
+test "a line in the wrong format is refused" {
   line = each("1 across 1 1 ים", "1 across 1 (2) ים", "1 across 1 1 (2 ים", "1 across 1 1 1 (2) ים")
-  expect read(line) fails :bad_line(1, :bad_shape)
+  expect read(line) fails :bad_line(1, :bad_format)
 }
 
 test "each number has to be in range" {
