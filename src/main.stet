@@ -5,14 +5,15 @@ import cli
 import io
 import system
 import ./answers
-import ./grid/board { Board }
+import ./grid/board
+import ./grid/shape
 import ./house { House }
 import ./letters
 import ./old_helper { OldHelper }
 import ./puzzles
 import ./recheck { Counted }
 import ./report { Detail }
-import ./grid/shape
+import ./reviews { Review, Scope }
 
 // Converts Hebrew crossword answers to squares, and rechecks saved puzzles.
 data Options {
@@ -118,91 +119,68 @@ fn shown_name(file: cli.File) -> Text {
   "{system.unquoted_line(name)}"
 }
 
-// A puzzle that's refused doesn't stop the others from being checked.
-fn check_all(files: [cli.File], rules: House, detail: Detail) -> u8 {
-  // Each puzzle is read in turn, and its report is printed.
-  claim if succeeds { read_puzzle.calls.size == files.size }
-  claim before read_puzzle(file, used) { file == files[read_puzzle.calls.size] and used == rules }
-  claim if succeeds {
-    after read_puzzle returned puzzle {
-      any report.findings(_, found, used) returned lines {
-        found.puzzle == puzzle and used == detail and print_lines(lines) returned _
-      }
-    }
-  }
-
-  // The exit codes are README.md's, and don't come from Outcome.
-  claim if succeeds {
-    is_all_sound = every read_puzzle returned puzzle { recheck.is_sound(puzzle) }
-    result == if read_puzzle failed _ { 2 } else if is_all_sound { 0 } else { 1 }
-  }
-
-  var exit_code = Outcome.clean.exit_code
-  for file in files {
-    puzzle = read_puzzle(file, rules) catch e {
-      exit_code = complain(:bad_input, e.message)
-      continue
-    }
-
-    found = recheck.compare(puzzle)
-    print_lines(report.findings(shown_name(file), found, detail))
-    if found.has_faults() { exit_code = max(exit_code, Outcome.faults.exit_code) }
-  }
-
-  exit_code
-}
-
-fn read_board(file: cli.File, rules: House) -> Board {
+fn review_file(file: cli.File, rules: House, scope: Scope) -> Review {
   claim if succeeds {
     any read_puzzle(from, used) returned puzzle {
-      from == file and used == rules and result.puzzle == puzzle
+      from == file and used == rules and result.found.puzzle == puzzle
     }
   }
 
-  claim if succeeds { shape.has_distinct_clues(result.puzzle) }
+  claim if succeeds {
+    (result.survey is not none) == (scope == :grid)
+      and shape.has_distinct_clues(result.found.puzzle)
+  }
+
+  // A puzzle that can be read is only refused if it's too big to draw.
+  claim if fails {
+    every read_puzzle returned puzzle { scope == :grid and board.is_too_big(puzzle) }
+  }
 
   puzzle = read_puzzle(file, rules)
-  board.lay_out(puzzle) catch e { fail BadInput { message: "{file}: {e}" } }
+  reviews.of(puzzle, scope) catch e { fail BadInput { message: "{file}: {e}" } }
 }
 
-// A puzzle that's refused doesn't stop the others from being drawn.
-fn draw_all(files: [cli.File], rules: House, detail: Detail) -> u8 {
+// A puzzle that's refused doesn't stop the others from being reviewed.
+fn review_all(files: [cli.File], rules: House, scope: Scope, detail: Detail) -> u8 {
   // Each puzzle is read in turn, and its report is printed.
-  claim if succeeds { read_board.calls.size == files.size }
-  claim before read_board(file, used) { file == files[read_board.calls.size] and used == rules }
+  claim if succeeds { review_file.calls.size == files.size }
+  claim before review_file(file, used, asked) {
+    file == files[review_file.calls.size] and used == rules and asked == scope
+  }
+
   claim if succeeds {
-    after read_board returned laid {
-      any report.with_grid(_, survey, used) returned lines {
-        survey.board.puzzle == laid.puzzle and used == detail and print_lines(lines) returned _
+    after review_file returned review {
+      any report.on_puzzle(_, shown, used) returned lines {
+        identical(shown, review) and used == detail and print_lines(lines) returned _
       }
     }
   }
 
   // The exit codes are README.md's, and don't come from Outcome.
   claim if succeeds {
-    is_all_sound = every shape.survey returned survey { not survey.has_faults() }
-    result == if read_board failed _ { 2 } else if is_all_sound { 0 } else { 1 }
+    is_all_sound = every review_file returned review { reviews.is_sound(review) }
+    result == if review_file failed _ { 2 } else if is_all_sound { 0 } else { 1 }
   }
 
-  // No puzzle passes that `check` would fail, or whose runs and answers don't match one to one.
-  claim if succeeds and result == 0 {
-    every read_board returned laid {
-      recheck.is_sound(laid.puzzle)
-        and shape.is_one_answer_per_run(laid.puzzle)
-        and shape.is_one_run_per_answer(laid.puzzle)
+  // `grid` passes no puzzle that `check` would fail, or whose runs and answers don't match one to
+  // one.
+  claim if succeeds and result == 0 and scope == :grid {
+    every review_file returned review {
+      recheck.is_sound(review.found.puzzle)
+        and shape.is_one_answer_per_run(review.found.puzzle)
+        and shape.is_one_run_per_answer(review.found.puzzle)
     }
   }
 
   var exit_code = Outcome.clean.exit_code
   for file in files {
-    laid = read_board(file, rules) catch e {
+    review = review_file(file, rules, scope) catch e {
       exit_code = complain(:bad_input, e.message)
       continue
     }
 
-    survey = shape.survey(laid)
-    print_lines(report.with_grid(shown_name(file), survey, detail))
-    if survey.has_faults() { exit_code = max(exit_code, Outcome.faults.exit_code) }
+    print_lines(report.on_puzzle(shown_name(file), review, detail))
+    if review.has_faults() { exit_code = max(exit_code, Outcome.faults.exit_code) }
   }
 
   exit_code
@@ -217,8 +195,8 @@ fn run(options: Options) -> u8 {
   detail: Detail = if options.brief { :brief } else { :full }
   match options.command {
     :convert(texts) => convert_all(texts, rules)
-    :check(files) => check_all(files, rules, detail)
-    :grid(files) => draw_all(files, rules, detail)
+    :check(files) => review_all(files, rules, :check, detail)
+    :grid(files) => review_all(files, rules, :grid, detail)
   }
 }
 

@@ -5,14 +5,15 @@
 part grid/drawings
 
 import ./answers { Answer, Respelling }
-import ./grid/board { Board, Content }
 import ./clashes { Clash, Placed }
 import ./geometry { Square }
+import ./grid/board { Board, Content }
+import ./grid/runs { Run }
+import ./grid/shape { Shortfall, Survey, WrongNumber }
 import ./letters { Letter }
 import ./puzzles { Clue }
 import ./recheck { Counted, Findings }
-import ./grid/runs { Run }
-import ./grid/shape { Shortfall, Survey, WrongNumber }
+import ./reviews { Review }
 
 pub fn conversion(typed: Str, answer: Answer) -> List<Text> {
   claim every respelling in answer.respellings { result.has(spelling_line(respelling)) }
@@ -54,63 +55,82 @@ fn topics(detail: Detail) -> List<Topic> {
   }
 }
 
-pub fn findings(name: Str, found: Findings, detail: Detail) -> List<Text> {
-  // The report is the verdict and each section in turn, with nothing else.
-  claim result == [headline(name, found)] + topics(detail).flat_map(topic => section(topic, found))
+pub fn on_puzzle(name: Str, review: Review, detail: Detail) -> List<Text> {
+  // The report is the verdict, check's sections and whatever `grid` adds, with nothing else.
+  claim result
+    == [headline(name, review)] + check_sections(review.found, detail) + grid_sections(review)
 
-  // A sound puzzle's brief report is one line, unless there's a spelling to list.
-  claim if detail == :brief and recheck.is_sound(found.puzzle) {
-    (result.size == 1)
-      == every counted in found.puzzle { counted.entry.answer.respellings.is_empty() }
+  // Under `check`, a sound puzzle's brief report is one line, unless there's a spelling to list.
+  spec puzzle = review.found.puzzle
+  claim if detail == :brief and review.survey is none and recheck.is_sound(puzzle) {
+    (result.size == 1) == every counted in puzzle { counted.entry.answer.respellings.is_empty() }
   }
 
   // Whatever the old helper says, and however brief the report, she's told of each wrong hint, real
-  // clash and substitution.
-  claim every counted in found.puzzle {
+  // clash, substitution and shape fault.
+  claim every counted in puzzle {
     if counted.entry.hint != counted.entry.answer.lengths {
       result.has(item_line(wrong_hint(counted)))
     }
   }
 
   claim every clash: Clash {
-    if recheck.is_real_clash(found.puzzle, clash) {
-      result.has(item_line(real_clash(clash, found.puzzle)))
-    }
+    if recheck.is_real_clash(puzzle, clash) { result.has(item_line(real_clash(clash, puzzle))) }
   }
 
-  claim every counted in found.puzzle {
+  claim every counted in puzzle {
     every respelling in counted.entry.answer.respellings {
       result.has(item_line(clue_substitution(counted.entry.clue, respelling)))
     }
   }
 
-  lines = [headline(name, found)] + topics(detail).flat_map(topic => section(topic, found))
-  prove every topic in topics(detail) {
-    every line in section(topic, found) { lines.has(line) }
+  claim if review.survey is some(survey) {
+    every line in shape_sections(survey) { result.has(line) }
   }
 
+  lines = [headline(name, review)] + check_sections(review.found, detail) + grid_sections(review)
+  prove every line in check_sections(review.found, detail) { lines.has(line) }
   prove every topic in topics(detail) {
     every item: Text {
-      if belongs_under(topic, item, found.puzzle) { lines.has(item_line(item)) }
+      if belongs_under(topic, item, puzzle) { lines.has(item_line(item)) }
     }
   }
 
   lines
 }
 
-fn headline(name: Str, found: Findings) -> Text {
-  claim if recheck.is_sound(found.puzzle) {
-    result.starts_with("{visible(name)} is sound:")
+fn headline(name: Str, review: Review) -> Text {
+  claim if reviews.is_sound(review) {
+    result == "{visible(name)} is sound: {answers_checked(review.found.puzzle.size)}"
   } else {
-    result.starts_with("{visible(name)} needs mending:")
+    result == "{visible(name)} needs mending: {answers_checked(review.found.puzzle.size)}"
   }
 
-  verdict_line(name, found.has_faults(), found.puzzle.size)
+  verdict = if review.has_faults() { "needs mending" } else { "is sound" }
+  "{visible(name)} {verdict}: {answers_checked(review.found.puzzle.size)}"
 }
 
-fn verdict_line(name: Str, has_faults: Bool, answer_count: Size) -> Text {
-  verdict = if has_faults { "needs mending" } else { "is sound" }
-  "{visible(name)} {verdict}: {answer_count.with_noun("answer", "answers")} checked"
+fn answers_checked(count: Size) -> Text { "{count.with_noun("answer", "answers")} checked" }
+
+fn check_sections(found: Findings, detail: Detail) -> List<Text> {
+  claim result == topics(detail).flat_map(topic => section(topic, found))
+  claim every topic in topics(detail) {
+    every item: Text {
+      if belongs_under(topic, item, found.puzzle) { result.has(item_line(item)) }
+    }
+  }
+
+  claim if detail == :brief and recheck.is_sound(found.puzzle) {
+    result.is_empty()
+      == every counted in found.puzzle { counted.entry.answer.respellings.is_empty() }
+  }
+
+  lines = topics(detail).flat_map(topic => section(topic, found))
+  prove every topic in topics(detail) {
+    every line in section(topic, found) { lines.has(line) }
+  }
+
+  lines
 }
 
 fn section(topic: Topic, found: Findings) -> List<Text> {
@@ -239,22 +259,21 @@ fn visible(typed: Str) -> Text {
   shown
 }
 
-pub proof fn brief_never_changes_the_verdict(name: Str, found: Findings, survey: Survey) {
-  claim findings(name, found, :brief)[0] == findings(name, found, :full)[0]
-  claim with_grid(name, survey, :brief)[0] == with_grid(name, survey, :full)[0]
+pub proof fn brief_never_changes_the_verdict(name: Str, review: Review) {
+  claim on_puzzle(name, review, :brief)[0] == on_puzzle(name, review, :full)[0]
 }
 
 // Whatever a brief report lacks is in one of the two sections about the old helper's false alarms.
-pub proof fn brief_drops_only_false_alarms(name: Str, found: Findings) {
-  claim every line in findings(name, found, :full)[1..] {
-    findings(name, found, :brief)[1..].has(line)
+// By `on_puzzle`'s first claim, only check's sections depend on the detail.
+pub proof fn brief_drops_only_false_alarms(found: Findings) {
+  claim every line in check_sections(found, :full) {
+    check_sections(found, :brief).has(line)
       or section(:false_clashes, found).has(line)
       or section(:false_alarms, found).has(line)
   }
 
-  prove findings(name, found, :full)[1..] == topics(:full).flat_map(topic => section(topic, found))
-  prove findings(name, found, :brief)[1..]
-    == topics(:brief).flat_map(topic => section(topic, found))
+  prove check_sections(found, :full) == topics(:full).flat_map(topic => section(topic, found))
+  prove check_sections(found, :brief) == topics(:brief).flat_map(topic => section(topic, found))
 }
 
 // Just what each section has to list. It's worked out from the entries, and not from the findings.

@@ -24,7 +24,7 @@ test "the faults are worded the same, whatever the old helper says" (
   var puzzle = puzzle_of(["1 across 2 3 (2) ים", "2 down 1 4 (3) אב"])
   puzzle[0].old_count = across
   puzzle[1].old_count = down
-  lines = findings("p", recheck.compare(puzzle), detail)
+  lines = on_puzzle("p", reviews.of(puzzle, :check), detail)
   expect lines[..2] == ["p needs mending: 2 answers checked", "  Wrong length hints:"]
   expect lines[2].starts_with("    2 down has (3) but needs (2), and the old helper ")
   expect lines[3] is "  Newly exposed clashes:" | "  Clashes that the old helper also sees:"

@@ -32,9 +32,7 @@ pub TooBig is Shown {
 pub fn lay_out(take puzzle: List<Counted>) -> Board {
   require every counted in puzzle { counted.entry.answer.squares.size > 0 }
   claim if succeeds { result.puzzle == old puzzle }
-  claim fails == any square: Square {
-    is_filled(old puzzle, square) and (square.row > 100 or square.column > 100)
-  }
+  claim fails == is_too_big(old puzzle)
 
   var rows = 0, columns = 0, white = Map<Square, Content>()
   for at, counted in puzzle {
@@ -101,6 +99,12 @@ pub fn Board.white_squares(self) -> List<Square> {
 // These definitions start from the entries, as the one of a real clash does.
 pub spec fn is_filled(puzzle: [Counted], square: Square) -> Bool {
   any counted in puzzle { recheck.letter_in(counted.entry, square) is not none }
+}
+
+pub spec fn is_too_big(puzzle: [Counted]) -> Bool {
+  any square: Square {
+    is_filled(puzzle, square) and (square.row > 100 or square.column > 100)
+  }
 }
 
 pub spec fn has_clash(puzzle: [Counted], square: Square) -> Bool {

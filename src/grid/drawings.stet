@@ -1,25 +1,15 @@
 // Words what `grid` adds to a puzzle's report.
 part of report
 
-pub fn with_grid(name: Str, survey: Survey, detail: Detail) -> List<Text> {
-  // After the verdict comes the rest of check's report, and then what `grid` adds.
-  claim result.size > 0
-    and result[1..]
-      == findings(name, survey.found, detail)[1..] + shape_sections(survey) + drawings(survey)
-  claim result[0] == verdict_line(name, survey.has_faults(), survey.board.puzzle.size)
-  claim if survey.has_faults() {
-    result[0].starts_with("{visible(name)} needs mending:")
+fn grid_sections(review: Review) -> List<Text> {
+  claim if review.survey is some(survey) {
+    result == shape_sections(survey) + drawings(survey, not reviews.is_sound(review))
   } else {
-    result[0].starts_with("{visible(name)} is sound:")
+    result.is_empty()
   }
 
-  // However brief the report, she's told of each shape fault.
-  claim every line in shape_sections(survey) { result.has(line) }
-
-  [verdict_line(name, survey.has_faults(), survey.board.puzzle.size)]
-    + topics(detail).flat_map(topic => section(topic, survey.found))
-    + shape_sections(survey)
-    + drawings(survey)
+  survey = review.survey else return []
+  shape_sections(survey) + drawings(survey, review.has_faults())
 }
 
 fn shape_sections(survey: Survey) -> List<Text> {
@@ -48,13 +38,13 @@ fn wrong_number(wrong: WrongNumber) -> Text {
   "{wrong.clue.label()} should be {wrong.right_number}"
 }
 
-fn drawings(survey: Survey) -> List<Text> {
+fn drawings(survey: Survey, needs_mending: Bool) -> List<Text> {
   // A faulty puzzle gets no blank grid, so that it can't be sent to print.
-  claim if survey.has_faults() { result == drawing("Grid", letter_grid(survey.board)) }
+  claim if needs_mending { result == drawing("Grid", letter_grid(survey.board)) }
   claim drawing("Grid", letter_grid(survey.board)).is_prefix_of(result)
 
   lines = drawing("Grid", letter_grid(survey.board))
-  if survey.has_faults() { lines } else { lines + drawing("Blank grid", blank_grid(survey)) }
+  if needs_mending { lines } else { lines + drawing("Blank grid", blank_grid(survey)) }
 }
 
 fn letter_grid(laid: Board) -> List<List<Text>> {

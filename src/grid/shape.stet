@@ -3,16 +3,15 @@ import graph
 import ./board { Board }
 import ../geometry { Direction, Square }
 import ../puzzles { Clue, Entry }
-import ../recheck { Counted, Findings }
+import ../recheck { Counted }
 import ./runs { Run }
 
 pub data Shortfall { clue: Clue, length: Int, run_length: Int }
 pub data WrongNumber { clue: Clue, right_number: Int }
 
-// All that `grid` finds in a puzzle. Answers are listed in the file's order.
+// What's found about a puzzle's shape. Answers are listed in the file's order.
 pub type Survey {
   pub readonly board: Board,
-  pub readonly found: Findings,  // what `check` finds
   pub readonly shortfalls: List<Shortfall>,
   pub readonly unclued_runs: List<Run>,
   pub readonly cut_off: List<Clue>,
@@ -20,7 +19,6 @@ pub type Survey {
   pub readonly wrong_numbers: List<WrongNumber>,
   pub readonly numbers: Map<Square, Int>,  // of the squares where answers start
 }
-  claim @found.puzzle == @board.puzzle
   claim every short: Shortfall { @shortfalls.has(short) == is_shortfall(@board.puzzle, short) }
   claim every run: Run { @unclued_runs.has(run) == has_no_clue(@board.puzzle, run) }
   claim every clue: Clue { @one_letter.has(clue) == has_one_letter(@board.puzzle, clue) }
@@ -36,7 +34,6 @@ pub type Survey {
 pub fn survey(take laid: Board) -> Survey {
   claim result.board.puzzle == (old laid).puzzle
 
-  found = recheck.compare(laid.puzzle)
   shortfalls = short_answers(laid)
   unclued_runs = runs_with_no_clue(laid)
   cut_off = outside_main_piece(laid)
@@ -49,20 +46,11 @@ pub fn survey(take laid: Board) -> Survey {
     and cut_off.is_empty()
     and one_letter.is_empty()
   wrong_numbers = if is_settled { misnumbered(laid, numbers) } else { [] }
-  Survey {
-    board: laid,
-    found,
-    shortfalls,
-    unclued_runs,
-    cut_off,
-    one_letter,
-    wrong_numbers,
-    numbers,
-  }
+  Survey { board: laid, shortfalls, unclued_runs, cut_off, one_letter, wrong_numbers, numbers }
 }
 
 pub fn Survey.has_faults(self) -> Bool {
-  claim result == not (recheck.is_sound(@board.puzzle) and has_good_shape(self))
+  claim result == not has_good_shape(self)
 
   // A solver never meets a run with no clue, with two clues, or with squares left over.
   claim if not result and has_distinct_clues(@board.puzzle) { is_one_answer_per_run(@board.puzzle) }
@@ -72,8 +60,7 @@ pub fn Survey.has_faults(self) -> Bool {
 
   proof good_shape_has_one_answer_per_run(self)
   proof good_shape_has_one_run_per_answer(self)
-  @found.has_faults()
-    or not @shortfalls.is_empty()
+  not @shortfalls.is_empty()
     or not @unclued_runs.is_empty()
     or not @cut_off.is_empty()
     or not @one_letter.is_empty()
@@ -182,7 +169,7 @@ fn misnumbered(laid: Board, numbers: Map<Square, Int>) -> List<WrongNumber> {
     .filter(listed => listed.clue.number != listed.right_number)
 }
 
-spec fn has_good_shape(survey: Survey) -> Bool {
+pub spec fn has_good_shape(survey: Survey) -> Bool {
   puzzle = survey.board.puzzle
   (every short: Shortfall { not is_shortfall(puzzle, short) })
     and (every run: Run { not has_no_clue(puzzle, run) })
