@@ -8,8 +8,7 @@ import ./answers { Answer, Respelling }
 import ./clashes { Clash, Placed }
 import ./geometry { Square }
 import ./grid/board { Board, Content }
-import ./grid/runs { Run }
-import ./grid/shape { Shortfall, Survey, WrongNumber }
+import ./grid/shape { Fault, Survey }
 import ./letters { Letter }
 import ./puzzles { Clue }
 import ./recheck { Counted, Findings }

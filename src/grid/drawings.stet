@@ -13,29 +13,33 @@ fn grid_sections(review: Review) -> List<Text> {
 }
 
 fn shape_sections(survey: Survey) -> List<Text> {
-  claim every short in survey.shortfalls { result.has(item_line(shortfall(short))) }
-  claim every run in survey.unclued_runs { result.has(item_line(unclued_run(run))) }
-  claim every clue in survey.cut_off { result.has(item_line(clue.label())) }
-  claim every clue in survey.one_letter { result.has(item_line(clue.label())) }
-  claim every wrong in survey.wrong_numbers { result.has(item_line(wrong_number(wrong))) }
+  claim every fault in survey.faults { result.has(item_line(fault_item(fault))) }
 
-  titled("Answers that fall short of their run", survey.shortfalls.map(short => shortfall(short)))
-    + titled("Runs with no clue", survey.unclued_runs.map(run => unclued_run(run)))
-    + titled("Answers cut off from the rest", survey.cut_off.map(clue => clue.label()))
-    + titled("Answers of one letter", survey.one_letter.map(clue => clue.label()))
-    + titled("Wrong clue numbers", survey.wrong_numbers.map(wrong => wrong_number(wrong)))
+  kinds = survey.faults.chunks_by(fault => fault_title(fault))
+  prove kinds.flat_map(alike => alike) == survey.faults
+  prove every fault in survey.faults {
+    any alike in kinds { alike.has(fault) }
+  }
+
+  kinds.flat_map(alike => titled(fault_title(alike[0]), alike.map(fault => fault_item(fault))))
 }
 
-fn shortfall(short: Shortfall) -> Text {
-  "{short.clue.label()} fills {short.length} of {short.run_length} squares"
+table fault_title(fault: Fault) -> Str {
+  :shortfall(_)    => "Answers that fall short of their run"
+  :unclued_run(_)  => "Runs with no clue"
+  :cut_off(_)      => "Answers cut off from the rest"
+  :one_letter(_)   => "Answers of one letter"
+  :wrong_number(_) => "Wrong clue numbers"
 }
 
-fn unclued_run(run: Run) -> Text {
-  "row {run.start.row}, column {run.start.column}: {run.length} squares {run.direction.name}"
-}
-
-fn wrong_number(wrong: WrongNumber) -> Text {
-  "{wrong.clue.label()} should be {wrong.right_number}"
+fn fault_item(fault: Fault) -> Text {
+  match fault {
+    :shortfall(short) => "{short.clue.label()} fills {short.length} of {short.run_length} squares"
+    :unclued_run(run) =>
+      "row {run.start.row}, column {run.start.column}: {run.length} squares {run.direction.name}"
+    :cut_off(clue) | :one_letter(clue) => clue.label()
+    :wrong_number(wrong) => "{wrong.clue.label()} should be {wrong.right_number}"
+  }
 }
 
 fn drawings(survey: Survey, needs_mending: Bool) -> List<Text> {

@@ -9,44 +9,39 @@ import ./runs { Run }
 pub data Shortfall { clue: Clue, length: Int, run_length: Int }
 pub data WrongNumber { clue: Clue, right_number: Int }
 
-// What's found about a puzzle's shape. Answers are listed in the file's order.
+pub type Fault =
+  | shortfall(Shortfall)
+  | unclued_run(Run)
+  | cut_off(Clue)
+  | one_letter(Clue)
+  | wrong_number(WrongNumber)
+
+// What's found about a puzzle's shape.
 pub type Survey {
   pub readonly board: Board,
-  pub readonly shortfalls: List<Shortfall>,
-  pub readonly unclued_runs: List<Run>,
-  pub readonly cut_off: List<Clue>,
-  pub readonly one_letter: List<Clue>,
-  pub readonly wrong_numbers: List<WrongNumber>,
+  pub readonly faults: List<Fault>,  // kind by kind, with each kind's answers in the file's order
   pub readonly numbers: Map<Square, Int>,  // of the squares where answers start
 }
-  claim every short: Shortfall { @shortfalls.has(short) == is_shortfall(@board.puzzle, short) }
-  claim every run: Run { @unclued_runs.has(run) == has_no_clue(@board.puzzle, run) }
-  claim every clue: Clue { @one_letter.has(clue) == has_one_letter(@board.puzzle, clue) }
+  claim lists_layout_faults(@board.puzzle, @faults)
   claim is_numbering(@board.puzzle, @numbers)
-  claim if @shortfalls.size + @unclued_runs.size + @cut_off.size + @one_letter.size == 0 {
-    every wrong: WrongNumber {
-      @wrong_numbers.has(wrong) == is_wrong(@board.puzzle, @numbers, wrong)
-    }
-  } else {
-    @wrong_numbers.is_empty()
+  claim every wrong: WrongNumber {
+    @faults.has(:wrong_number(wrong))
+      == (is_wrong(@board.puzzle, @numbers, wrong) and not has_layout_fault(@faults))
   }
 
 pub fn survey(take laid: Board) -> Survey {
   claim result.board.puzzle == (old laid).puzzle
 
-  shortfalls = short_answers(laid)
-  unclued_runs = runs_with_no_clue(laid)
-  cut_off = outside_main_piece(laid)
-  one_letter = one_letter_answers(laid)
   numbers = number_squares(laid)
+  layout = layout_faults(laid)
+  prove layout.is_empty() or is_of_layout(layout[0])
+  faults = if layout.is_empty() {
+    misnumbered(laid, numbers).map(wrong => Fault.wrong_number(wrong))
+  } else {
+    layout
+  }
 
-  // Mending any other fault of shape would shift the numbers.
-  is_settled = shortfalls.is_empty()
-    and unclued_runs.is_empty()
-    and cut_off.is_empty()
-    and one_letter.is_empty()
-  wrong_numbers = if is_settled { misnumbered(laid, numbers) } else { [] }
-  Survey { board: laid, shortfalls, unclued_runs, cut_off, one_letter, wrong_numbers, numbers }
+  Survey { board: laid, faults, numbers }
 }
 
 pub fn Survey.has_faults(self) -> Bool {
@@ -60,11 +55,20 @@ pub fn Survey.has_faults(self) -> Bool {
 
   proof good_shape_has_one_answer_per_run(self)
   proof good_shape_has_one_run_per_answer(self)
-  not @shortfalls.is_empty()
-    or not @unclued_runs.is_empty()
-    or not @cut_off.is_empty()
-    or not @one_letter.is_empty()
-    or not @wrong_numbers.is_empty()
+  prove if @faults.first() is some(fault) { @faults.has(fault) and not has_good_shape(self) }
+  not @faults.is_empty()
+}
+
+// The faults in where the answers lie. They hold back the wrong clue numbers, since mending one
+// would shift the numbers.
+fn layout_faults(laid: Board) -> List<Fault> {
+  claim lists_layout_faults(laid.puzzle, result)
+  claim every fault in result { is_of_layout(fault) }
+
+  short_answers(laid).map(short => Fault.shortfall(short))
+    + runs_with_no_clue(laid).map(run => Fault.unclued_run(run))
+    + outside_main_piece(laid).map(clue => Fault.cut_off(clue))
+    + one_letter_answers(laid).map(clue => Fault.one_letter(clue))
 }
 
 fn run_of(laid: Board, entry: Entry) -> Run {
@@ -169,11 +173,26 @@ fn misnumbered(laid: Board, numbers: Map<Square, Int>) -> List<WrongNumber> {
     .filter(listed => listed.clue.number != listed.right_number)
 }
 
+spec fn is_of_layout(fault: Fault) -> Bool { fault is not :wrong_number(_) }
+
+spec fn has_layout_fault(faults: [Fault]) -> Bool {
+  any fault in faults { is_of_layout(fault) }
+}
+
+// This leaves out the answers that are cut off, since finding those is only tested.
+spec fn lists_layout_faults(puzzle: [Counted], faults: [Fault]) -> Bool {
+  (every short: Shortfall { faults.has(:shortfall(short)) == is_shortfall(puzzle, short) })
+    and (every run: Run { faults.has(:unclued_run(run)) == has_no_clue(puzzle, run) })
+    and every clue: Clue {
+      faults.has(:one_letter(clue)) == has_one_letter(puzzle, clue)
+    }
+}
+
 pub spec fn has_good_shape(survey: Survey) -> Bool {
   puzzle = survey.board.puzzle
   (every short: Shortfall { not is_shortfall(puzzle, short) })
     and (every run: Run { not has_no_clue(puzzle, run) })
-    and survey.cut_off.is_empty()
+    and (every clue: Clue { not survey.faults.has(:cut_off(clue)) })
     and (every clue: Clue { not has_one_letter(puzzle, clue) })
     and every wrong: WrongNumber { not is_wrong(puzzle, survey.numbers, wrong) }
 }

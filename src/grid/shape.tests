@@ -8,19 +8,23 @@ test "an answer of one letter is a fault by itself, and also falls short inside 
   expect not survey_of(["1 across 1 1 (2) \u{5f0}"]).has_faults()  // A ligature fills two squares.
 
   surveyed = survey_of(["1 across 1 1 (1) א", "1 down 1 1 (2) אב", "2 down 2 1 (1) ב"])
-  expect surveyed.shortfalls
-    == [Shortfall { clue: Clue { number: 2, direction: :down }, length: 1, run_length: 2 }]
+  expect surveyed.faults.filter(fault => fault is :shortfall(_)) == [
+    :shortfall(Shortfall { clue: Clue { number: 2, direction: :down }, length: 1, run_length: 2 }),
+  ]
   expect surveyed.has_faults()
 }
 
 test "answers side by side make runs with no clue, which alone are a fault" {
   surveyed = survey_of(["1 across 1 1 (2) אב", "2 across 2 2 (2) גד"])
-  expect surveyed.unclued_runs.map(run => (run.start.row, run.start.column, run.direction))
-    == [(1, 2, :down)]
-  expect surveyed.shortfalls.is_empty() and surveyed.has_faults()
+  expect surveyed.faults
+    == [:unclued_run(Run { start: Square { row: 1, column: 2 }, direction: :down, length: 2 })]
+  expect surveyed.has_faults()
 }
 
-fn cut_off(lines: [Str]) -> List<Text> { survey_of(lines).cut_off.map(clue => clue.label()) }
+fn cut_off(lines: [Str]) -> List<Text> {
+  survey_of(lines).faults
+    .filter_map(fault => if fault is :cut_off(clue) { clue.label() } else { none })
+}
 
 test "squares that only meet at a corner are in different pieces" {
   expect cut_off(["1 across 1 1 (2) אב", "2 across 2 3 (3) גדה"]) == ["1 across"]
@@ -42,7 +46,10 @@ test "a piece is followed up and back, and through a clash" {
 }
 
 fn wrong_numbers(lines: [Str]) -> List<(Text, Int)> {
-  survey_of(lines).wrong_numbers.map(wrong => (wrong.clue.label(), wrong.right_number))
+  survey_of(lines).faults.filter_map(fault => {
+    :wrong_number(wrong) = fault else return none
+    (wrong.clue.label(), wrong.right_number)
+  })
 }
 
 test "answers that start together share a number, and no number is skipped" {
