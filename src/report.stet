@@ -2,7 +2,7 @@
 //
 // A terminal reorders digits and punctuation that follow Hebrew. So in every line but a drawing's,
 // Hebrew is followed only by an English word or the line's end.
-part grid/drawings
+part grid/drawings, grid/shape_sections
 
 import ./answers { Answer, Respelling }
 import ./clashes { Clash, Placed }
@@ -130,6 +130,17 @@ fn check_sections(found: Findings, detail: Detail) -> List<Text> {
   }
 
   lines
+}
+
+fn grid_sections(review: Review) -> List<Text> {
+  claim if review.survey is some(survey) {
+    result == shape_sections(survey) + drawings(survey, not reviews.is_sound(review))
+  } else {
+    result.is_empty()
+  }
+
+  survey = review.survey else return []
+  shape_sections(survey) + drawings(survey, review.has_faults())
 }
 
 fn section(topic: Topic, found: Findings) -> List<Text> {
