@@ -27,51 +27,63 @@ pub fn read(text: Str) -> List<Compound> {
 
   // No letter is lost, made up or moved, and no word or compound has a length of 0.
   claim if succeeds { in_a_row(in_a_row(result)) == letters_in(text.char_list()) }
-  claim if succeeds {
-    every compound in result {
-      compound.size > 0 and every word in compound { word.size > 0 }
-    }
-  }
+  claim if succeeds { none_is_empty(result) }
 
   chars = text.char_list()
   if chars.first_where(c => letters.role(c) is :unknown) is some(stranger) {
     fail TextError.unknown_character(stranger)
   }
 
-  var compounds = List<Compound>(), compound = Compound(), word = Word(), follows_period = false
-  var letters_behind = 0  // since the last period, hyphen or gap
+  var compounds = List<Compound>(), compound = Compound(), word = Word()
+  var ending = Ending.no_letters
   for at, c in chars {
     invariant (compounds, compound, word) == progress(chars[..at], chars[at..])
     invariant in_a_row(in_a_row(compounds)) + in_a_row(compound) + word == letters_in(chars[..at])
-    invariant follows_period == ends_in_period(chars[..at])
-    invariant letters_behind == letters_at_end(chars[..at])
+    invariant ending == ending_of(chars[..at])
+    invariant none_is_empty(compounds) and every done in compound { done.size > 0 }
 
-    // One period marks an abbreviation, unless it's between an initial and a name. More are an
-    // ellipsis.
     role = letters.role(c)
-    is_before_name = role is :period and letters_behind == 1 and letters_ahead(chars[at + 1..]) >= 2
     match role {
       :letter(only) => word.push(only)
       :ligature(first, second) => word.extend([first, second])
-      :period if not follows_period and not is_before_name => {}
       :hyphen => move_unless_empty(edit word, edit compound)
-      :gap | :period => {
-        move_unless_empty(edit word, edit compound)
-        move_unless_empty(edit compound, edit compounds)
+      :gap => end_compound(edit word, edit compound, edit compounds)
+      :period => if period_ends_word(ending, chars[at + 1..]) {
+        end_compound(edit word, edit compound, edit compounds)
       }
       :mark | :unknown => {}
     }
 
-    if role is not :mark { follows_period = role is :period }
-    letters_behind = if letter_count(role) is some(count) { letters_behind + count } else { 0 }
+    ending = ending_after(ending, role)
   }
 
-  move_unless_empty(edit word, edit compound)
-  move_unless_empty(edit compound, edit compounds)
+  end_compound(edit word, edit compound, edit compounds)
   if compounds.is_empty() { fail TextError.no_letters }
   compounds
 }
 
+// What the text that's been read ends in, marks aside. Letters are counted from the last period,
+// hyphen or gap.
+type Ending = no_letters | period | one_letter | more_letters
+
+table ending_after(ending: Ending, role: letters.Role) -> Ending {
+  _                      | :mark or :unknown             => ending
+  _                      | :hyphen or :gap               => :no_letters
+  _                      | :period                       => :period
+  :no_letters or :period | :letter(_)                    => :one_letter
+  _                      | :letter(_) or :ligature(_, _) => :more_letters
+}
+
+// Any period that doesn't end a word is taken to mark an abbreviation.
+fn period_ends_word(before: Ending, after: [Char]) -> Bool {
+  match before {
+    :period => true                           // It's in an ellipsis.
+    :one_letter => letters_ahead(after) >= 2  // It's between an initial and a name.
+    :no_letters | :more_letters => false
+  }
+}
+
+// Counts up to the next period, hyphen or gap.
 fn letters_ahead(chars: [Char]) -> Int {
   claim result == letters_at_start(chars)
 
@@ -79,18 +91,20 @@ fn letters_ahead(chars: [Char]) -> Int {
   for at, c in chars {
     invariant total + letters_at_start(chars[at..]) == letters_at_start(chars)
 
-    total += letter_count(letters.role(c)) else return total
+    match letters.role(c) {
+      :letter(_) => total += 1
+      :ligature(_, _) => total += 2
+      :mark | :unknown => {}
+      :period | :hyphen | :gap => return total
+    }
   }
 
   total
 }
 
-// What a character adds to the count of letters beside a period, or none if the count stops there.
-table letter_count(role: letters.Role) -> Int? {
-  :letter(_)                 => 1
-  :ligature(_, _)            => 2
-  :mark or :unknown          => 0
-  :period or :hyphen or :gap => none
+fn end_compound(edit word: Word, edit compound: Compound, edit compounds: List<Compound>) {
+  move_unless_empty(edit word, edit compound)
+  move_unless_empty(edit compound, edit compounds)
 }
 
 fn move_unless_empty<T>(edit open: List<T>, edit ended: List<List<T>>) {
@@ -109,6 +123,12 @@ spec fn letters_of(c: Char) -> [Letter] {
   }
 }
 
+spec fn none_is_empty(compounds: [[[Letter]]]) -> Bool {
+  every compound in compounds {
+    compound.size > 0 and every word in compound { word.size > 0 }
+  }
+}
+
 pub spec fn is_readable(chars: [Char]) -> Bool {
   letters_in(chars).size > 0 and every c in chars { letters.role(c) is not :unknown }
 }
@@ -118,10 +138,18 @@ spec fn ends_compound(before: [Char], c: Char, rest: [Char]) -> Bool {
   letters.role(c) is :gap or (c == '.' and (ends_in_period(before) or is_before_name))
 }
 
+spec fn ending_of(chars: [Char]) -> Ending {
+  if ends_in_period(chars) { return :period }
+  count = letters_at_end(chars)
+  if count == 0 { :no_letters } else if count == 1 { :one_letter } else { :more_letters }
+}
+
 // The letters on each side of a period are counted up to the nearest of these.
 spec fn stops_the_count(c: Char) -> Bool { letters.role(c) is :period | :hyphen | :gap }
 
 spec fn letters_at_end(chars: [Char]) -> Int {
+  claim result >= 0 and if ends_in_period(chars) { result == 0 }
+
   c = chars.last() else return 0
   if stops_the_count(c) { 0 } else { letters_at_end(chars[..chars.size - 1]) + letters_of(c).size }
 }
