@@ -25,7 +25,7 @@ pub fn split(file: Str) -> List<Str> {
 }
 
 // Unicode's line breaks. Word processors use U+000B and U+2028 for a break inside a paragraph.
-fn is_line_break(c: Char) -> Bool { c is '\n'..='\r' | '\u{85}' | '\u{2028}' | '\u{2029}' }
+pub fn is_line_break(c: Char) -> Bool { c is '\n'..='\r' | '\u{85}' | '\u{2028}' | '\u{2029}' }
 
 // Returns the text as the columnist sees it: trimmed, with one kind of space, and without the
 // invisible marks that her editor may have added.

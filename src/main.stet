@@ -8,7 +8,6 @@ import ./answers
 import ./grid/board
 import ./grid/shape
 import ./house { House }
-import ./letters
 import ./old_helper { OldHelper }
 import ./puzzles
 import ./recheck { Counted }
@@ -109,16 +108,6 @@ fn read_puzzle(file: cli.File, rules: House) -> List<Counted> {
   puzzle
 }
 
-// A report escapes a name's control characters, but leaves out its direction marks.
-fn shown_name(file: cli.File) -> Text {
-  var name = ""
-  for c in file.text().chars {
-    if not letters.is_direction_mark(c) { name.push_char(c) }
-  }
-
-  "{system.unquoted_line(name)}"
-}
-
 fn review_file(file: cli.File, rules: House, scope: Scope) -> Review {
   claim if succeeds {
     any read_puzzle(from, used) returned puzzle {
@@ -179,7 +168,7 @@ fn review_all(files: [cli.File], rules: House, scope: Scope, detail: Detail) -> 
       continue
     }
 
-    print_lines(report.on_puzzle(shown_name(file), review, detail))
+    print_lines(report.on_puzzle(file.text(), review, detail))
     if review.has_faults() { exit_code = max(exit_code, Outcome.faults.exit_code) }
   }
 

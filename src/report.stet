@@ -4,12 +4,14 @@
 // Hebrew is followed only by an English word or the line's end.
 part grid/drawings, grid/shape_sections
 
+import system
 import ./answers { Answer, Respelling }
 import ./clashes { Clash, Placed }
 import ./geometry { Square }
 import ./grid/board { Board, Content }
 import ./grid/shape { Fault, Survey }
 import ./letters { Letter }
+import ./lines { is_line_break }
 import ./puzzles { Clue }
 import ./recheck { Counted, Findings }
 import ./reviews { Review }
@@ -100,13 +102,13 @@ pub fn on_puzzle(name: Str, review: Review, detail: Detail) -> List<Text> {
 
 fn headline(name: Str, review: Review) -> Text {
   claim if reviews.is_sound(review) {
-    result == "{visible(name)} is sound: {answers_checked(review.found.puzzle.size)}"
+    result == "{shown_name(name)} is sound: {answers_checked(review.found.puzzle.size)}"
   } else {
-    result == "{visible(name)} needs mending: {answers_checked(review.found.puzzle.size)}"
+    result == "{shown_name(name)} needs mending: {answers_checked(review.found.puzzle.size)}"
   }
 
   verdict = if review.has_faults() { "needs mending" } else { "is sound" }
-  "{visible(name)} {verdict}: {answers_checked(review.found.puzzle.size)}"
+  "{shown_name(name)} {verdict}: {answers_checked(review.found.puzzle.size)}"
 }
 
 fn answers_checked(count: Size) -> Text { "{count.with_noun("answer", "answers")} checked" }
@@ -257,6 +259,19 @@ fn hint(lengths: [Int]) -> Text { "({lengths.map(length => "{length}").join(",")
 
 fn spelled(squares: [Letter], between: Str) -> Text {
   squares.map(letter => "{letter}").join(between)
+}
+
+// Shows a file's name much as her folder does, but on one line and with nothing that a terminal
+// would obey. The escaping comes last, since it would turn the direction marks into escapes too.
+fn shown_name(name: Str) -> Text {
+  var kept = ""
+  for c in name.chars {
+    // A line break is a space to Unicode, but it's left to be escaped.
+    is_blank = c.is_space() and not is_line_break(c)
+    if is_blank { kept.push(' ') } else if not letters.is_direction_mark(c) { kept.push_char(c) }
+  }
+
+  "{system.unquoted_line(kept)}"
 }
 
 // Keeps typed text on one line, and stops its direction marks from reordering that line.
