@@ -109,10 +109,10 @@ fn read_puzzle(file: cli.File, rules: House) -> List<Counted> {
 }
 
 fn review_file(file: cli.File, rules: House, scope: Scope) -> Review {
+  claim read_puzzle.calls.size == 1
+  claim before read_puzzle(from, used) { from == file and used == rules }
   claim if succeeds {
-    any read_puzzle(from, used) returned puzzle {
-      from == file and used == rules and result.found.puzzle == puzzle
-    }
+    any read_puzzle returned puzzle { result.found.puzzle == puzzle }
   }
 
   claim if succeeds {
