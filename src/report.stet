@@ -297,6 +297,7 @@ pub proof fn brief_drops_only_false_alarms(found: Findings) {
       or section(:false_alarms, found).has(line)
   }
 
+  // Both are made of the same sections, and differ only in their topics.
   prove check_sections(found, :full) == topics(:full).flat_map(topic => section(topic, found))
   prove check_sections(found, :brief) == topics(:brief).flat_map(topic => section(topic, found))
 }

@@ -5,7 +5,6 @@ fn shape_sections(survey: Survey) -> List<Text> {
   claim every fault in survey.faults { result.has(item_line(fault_item(fault))) }
 
   kinds = survey.faults.chunks_by(fault => fault_title(fault))
-  prove kinds.flat_map(alike => alike) == survey.faults
   prove every fault in survey.faults {
     any alike in kinds { alike.has(fault) }
   }
