@@ -11,16 +11,18 @@ pub data Square { row: Int, column: Int }
 // The square of an answer's first letter, as a puzzle file gives it.
 pub type Start = Square where 1 <= it.row <= max_number and 1 <= it.column <= max_number
 
-// A negative number of steps goes backward.
-pub fn Square.moved(self, direction: Direction, steps: Int) -> Square {
+// A negative number of steps goes backward. This and `steps_to` are inline so that the search for
+// clashes, which starts from a Start, needs no overflow guards.
+pub inline fn Square.moved(self, direction: Direction, steps: Int) -> Square {
   match direction {
     :across => Square { row: @row, column: @column + steps }
     :down => Square { row: @row + steps, column: @column }
   }
 }
 
-// The inverse of `moved`. It's none if the other square isn't in line with this one.
-pub fn Square.steps_to(self, direction: Direction, other: Square) -> Int? {
+// How far `moved` has to go forward to reach the other square, or none if it never does.
+pub inline fn Square.steps_to(self, direction: Direction, other: Square) -> Int? {
+  if other.row < @row or other.column < @column { return none }
   match direction {
     :across => if other.row == @row { other.column - @column } else { none }
     :down => if other.column == @column { other.row - @row } else { none }
